@@ -9,8 +9,12 @@ const several = 2
 pub type Position = Int where 0 <= it <= edge
 pub type Feeling = slight | kindness
 
+// A slight is cleared after it fell, or caught before. A kindness is thanked, or taken back by an
+// apology.
+pub type Outcome = cleared | caught | thanked | taken_back
+
 // A spoken incident holds the trifle that its outburst was supposedly about.
-pub type Status = waiting(Position) | spoken(Thing)
+pub type Status = waiting(Position) | spoken(Thing) | resolved(Outcome)
 
 pub data Incident { thing: Thing, feeling: Feeling, status: Status = :waiting(0) }
 
@@ -20,7 +24,7 @@ pub type Ledge { pub readonly incidents: List<Incident> = [] }
   claim every i in 0..@incidents.size {
     every j in 0..i { @incidents[i].thing != @incidents[j].thing }
   }
-  // None is forgotten or rewritten, or falls twice.
+  // None is forgotten or rewritten, or falls twice, and what's resolved stays resolved.
   claim every method { only_moves_on(old @incidents, @incidents) }
 
 spec fn only_moves_on(before: [Incident], after: [Incident]) -> Bool {
@@ -34,7 +38,8 @@ spec fn only_moves_on(before: [Incident], after: [Incident]) -> Bool {
 spec fn can_become(before: Status, after: Status) -> Bool {
   match before {
     :waiting(from) => if after is :waiting(to) { from <= to } else { true }
-    :spoken(_) => after == before
+    :spoken(_) => after == before or after is :resolved(_)
+    :resolved(_) => after == before
   }
 }
 
@@ -81,4 +86,83 @@ pub fn Ledge.add(edit self, trifle: Thing, feeling: Feeling) -> List<Incident> {
   @incidents = @incidents.map(incident => incident.after_push(trifle, is_outburst))
   @incidents.push(Incident { thing: trifle, feeling })
   if is_outburst { tipping } else { [] }
+}
+
+// With gratitude come the other kindnesses that the flood brought down.
+pub type Answer = fine | settled | confession | gratitude(List<Thing>)
+
+fn Incident.is_swept_by(self, thanked: Thing) -> Bool {
+  @feeling == :kindness and @status is :waiting(_) and @thing.subject.is_related_to(thanked.subject)
+}
+
+// He only opens up about what has fallen.
+pub fn Ledge.ask(edit self, thing: Thing) -> Answer {
+  require @remembers(thing)
+  claim @incidents.size == (old @incidents).size
+  claim every i, was in old @incidents {
+    if was.thing == thing {
+      match (was.status, was.feeling) {
+        (:waiting(_), _) => result == :fine and @incidents == old @incidents
+        (:resolved(_), _) => result == :settled and @incidents == old @incidents
+        (:spoken(_), :slight) =>
+          result == :confession and @incidents[i].status == :resolved(:cleared)
+        (:spoken(_), :kindness) =>
+          result is :gratitude(_) and @incidents[i].status == :resolved(:thanked)
+      }
+    }
+  }
+
+  // Any other incident that changes is a kindness, and he thanks you for it.
+  claim every i, was in old @incidents {
+    if was.thing != thing and @incidents[i] != was {
+      was.feeling == :kindness and @incidents[i].status == :resolved(:thanked)
+    }
+  }
+
+  at = @incidents.find_where(incident => incident.thing == thing) else panic("it's remembered")
+  match (@incidents[at].status, @incidents[at].feeling) {
+    (:waiting(_), _) => :fine
+    (:resolved(_), _) => :settled
+    (:spoken(_), :slight) => {
+      @incidents[at].status = :resolved(:cleared)
+      :confession
+    }
+    (:spoken(_), :kindness) => {
+      swept = @incidents.filter(incident => incident.is_swept_by(thing))
+      @incidents = @incidents.map(incident => incident.after_thanks(thing))
+      :gratitude(swept.map(incident => incident.thing))
+    }
+  }
+}
+
+fn Incident.after_thanks(self, thanked: Thing) -> Incident {
+  if @thing != thanked and not @is_swept_by(thanked) { return self }
+  Incident { ..self, status: :resolved(:thanked) }
+}
+
+// Returns what an apology would make of this incident, or none if it's already resolved.
+pub fn Incident.apology_outcome(self) -> Outcome? {
+  match (@status, @feeling) {
+    (:resolved(_), _) => none
+    (_, :kindness) => :taken_back
+    (:waiting(_), :slight) => :caught
+    (:spoken(_), :slight) => :cleared
+  }
+}
+
+fn Incident.after_apology(self, named: [Thing]) -> Incident {
+  if not named.has(@thing) { return self }
+  outcome = @apology_outcome() else return self
+  Incident { ..self, status: :resolved(outcome) }
+}
+
+pub fn Ledge.apologize(edit self, named: [Thing]) {
+  claim @incidents.size == (old @incidents).size
+
+  // An apology resolves all that it names, and touches nothing else.
+  claim every i, was in old @incidents {
+    if named.has(was.thing) { @incidents[i].status is :resolved(_) } else { @incidents[i] == was }
+  }
+
+  @incidents = @incidents.map(incident => incident.after_apology(named))
 }

@@ -24,3 +24,56 @@ test "an outburst leaves an unrelated incident hanging" {
   expect ledge.statuses()[0] == :waiting(4)
   expect ledge.statuses()[3] == :spoken(:spoon)
 }
+
+// The umbrella and the sweater have fallen, and the rest are waiting.
+fn after_an_outburst() -> Ledge {
+  Ledge {
+    incidents: [
+      Incident { thing: :umbrella, feeling: :slight, status: :spoken(:spoon) },
+      Incident { thing: :sweater, feeling: :kindness, status: :spoken(:spoon) },
+      Incident { thing: :fern, feeling: :kindness },
+      Incident { thing: :oboe, feeling: :kindness },
+      Incident { thing: :spoon, feeling: :slight },
+    ],
+  }
+}
+
+fn Ledge.changes(self) -> List<(Thing, Status)> {
+  before = after_an_outburst().incidents
+  @incidents.filter(now => not before.has(now)).map(now => (now.thing, now.status))
+}
+
+test "asking clears a slight that fell, once" {
+  var ledge = after_an_outburst()
+  expect ledge.ask(:umbrella) == :confession
+  expect ledge.ask(:umbrella) == :settled
+  expect ledge.changes() == [(:umbrella, :resolved(:cleared))]
+}
+
+test "whatever is still waiting is fine" {
+  var ledge = after_an_outburst()
+  expect ledge.ask(each(Thing.spoon, Thing.fern)) == :fine
+  expect ledge.changes().is_empty()
+}
+
+test "gratitude sweeps along the waiting kindnesses on related subjects" {
+  var ledge = after_an_outburst()
+  expect ledge.ask(:sweater) == :gratitude([:fern])
+  expect ledge.changes() == [(:sweater, :resolved(:thanked)), (:fern, :resolved(:thanked))]
+}
+
+test "an apology clears, catches or takes back what it names" {
+  var ledge = after_an_outburst()
+  ledge.apologize([:spoon, :oboe, :umbrella, :spoon, :taxi])
+  expect ledge.changes() == [
+    (:umbrella, :resolved(:cleared)),
+    (:oboe, :resolved(:taken_back)),
+    (:spoon, :resolved(:caught)),
+  ]
+}
+
+test "an apology that names nothing clears nothing" {
+  var ledge = after_an_outburst()
+  ledge.apologize([])
+  expect ledge.changes().is_empty()
+}
