@@ -1,0 +1,40 @@
+import ./page
+
+test "a speech about the spoon is colored by the fern and the shirt" {
+  fallen = [
+    Incident { thing: :fern, feeling: :slight },
+    Incident { thing: :shirt, feeling: :kindness },
+  ]
+  expect page.lines(outburst(:spoon, fallen, 0)).join("\n") == """
+    "It's fine," says Martin. "It's just that the spoon..." Something gives way.
+
+    (glaring) "I brought that spoon back from two brown leaves. It gets thirsty.
+    It can't just say so."
+
+    (almost smiling) "How is a spoon supposed to get a job, all damp and covered
+    in shellfish?"
+
+    "So that's how I feel about the spoon." He looks as confused as you are.
+
+    """
+}
+
+test "the mood follows what fell" {
+  slight = Incident { thing: :fern, feeling: :slight }
+  kindness = Incident { thing: :shirt, feeling: :kindness }
+  expect mood_of([slight, slight]) == :sore
+  expect mood_of([slight, kindness]) == :mixed
+  expect mood_of([kindness, kindness]) == :warm
+}
+
+test "only a slight that hangs on the edge shows through a denial" {
+  is_slight = each(true, false)
+  var ledge = Ledge.new()
+  _ = ledge.add(:fern, if is_slight { :slight } else { :kindness })
+  _ = ledge.add(:shirt, :slight)
+  expect denial(ledge, 0) == :prose(denials[0])
+
+  _ = ledge.add(:faucet, :slight)
+  expect denial(ledge, 0)
+    == :prose(if is_slight { "{denials[0]} {tell(:chores)}" } else { denials[0] })
+}
