@@ -1,0 +1,47 @@
+// All that's left to chance: the order of the days, and what this Martin privately wants.
+import random
+import ./ledge { Feeling, Ledge }
+import ./scenes/scene { Manner }
+import ./things { Subject, Thing }
+
+pub const day_count = 28
+
+pub data Day { thing: Thing, menu: [Manner; 2] }
+
+pub data Deal { days: List<Day>, familiar_subjects: List<Subject> }
+
+pub fn Deal.new(seed: Int) -> Deal {
+  var rng = random.new(seed)
+
+  // About one order in thirty lives up to the title.
+  var order = rng.sample(Thing.all, day_count)
+  while first_outburst(order) != :spoon { order = rng.sample(Thing.all, day_count) }
+
+  days = order.map(thing => {
+    var menu: [Manner; 2] = [:familiar, :polite]
+    rng.shuffle(edit menu)
+    Day { thing, menu }
+  })
+
+  // With two or three of the five, it never pays to act the same way about everything.
+  familiar_count = rng.between(2, 3)
+  Deal { days, familiar_subjects: rng.sample(Subject.all, familiar_count) }
+}
+
+// Slights and kindnesses push alike, so this doesn't depend on what the player will choose.
+fn first_outburst(order: [Thing]) -> Thing? {
+  var ledge = Ledge.new()
+  for thing in order {
+    if not ledge.add(thing, :slight).is_empty() { return thing }
+  }
+
+  none
+}
+
+pub fn Deal.wanted(self, subject: Subject) -> Manner {
+  if @familiar_subjects.has(subject) { :familiar } else { :polite }
+}
+
+pub fn Deal.feeling_about(self, thing: Thing, manner: Manner) -> Feeling {
+  if manner == @wanted(thing.subject) { :kindness } else { :slight }
+}
