@@ -5,6 +5,7 @@ import ./scenes/scene { Manner }
 import ./things { Subject, Thing }
 
 pub const day_count = 28
+const opening_days = 6
 
 pub data Day { thing: Thing, menu: [Manner; 2] }
 
@@ -13,9 +14,9 @@ pub data Deal { days: List<Day>, familiar_subjects: List<Subject> }
 pub fn Deal.new(seed: Int) -> Deal {
   var rng = random.new(seed)
 
-  // About one order in thirty lives up to the title.
+  // Shuffle until the first speech comes early, and lives up to the title.
   var order = rng.sample(Thing.all, day_count)
-  while first_outburst(order) != :spoon { order = rng.sample(Thing.all, day_count) }
+  while first_outburst(order[..opening_days]) != :spoon { order = rng.sample(Thing.all, day_count) }
 
   days = order.map(thing => {
     var menu: [Manner; 2] = [:familiar, :polite]

@@ -5,13 +5,13 @@ test "a seed always deals the same 28 different things" (seed: Int) {
   expect Subject.all.count(subject => deal.wanted(subject) == :polite) is 2..=3
 }
 
-test "whatever you choose, the first outburst is about the spoon" (
+test "whatever you choose, the first outburst is about the spoon, by day 6" (
   seed: Int,
   manners: [Manner; 28],
 ) {
   deal = Deal.new(seed)
   var ledge = Ledge.new(), trifles = List<Thing>()
-  for at, day in deal.days {
+  for at, day in deal.days[..6] {
     fallen = ledge.add(day.thing, deal.feeling_about(day.thing, manners[at]))
     if not fallen.is_empty() { trifles.push(day.thing) }
   }

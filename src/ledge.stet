@@ -4,7 +4,7 @@ import ./things { Thing }
 pub const edge = 4
 
 // It takes this many incidents to fall. Fewer just hang on the edge.
-const several = 2
+const several = 3
 
 pub type Position = Int where 0 <= it <= edge
 pub type Feeling = slight | kindness
@@ -73,10 +73,10 @@ pub fn Ledge.add(edit self, trifle: Thing, feeling: Feeling) -> List<Incident> {
   claim @incidents.size == (old @incidents).size + 1
   claim @incidents.last() == Incident { thing: trifle, feeling, status: :waiting(0) }
 
-  // The result is exactly what fell, and nothing falls alone.
+  // The result is exactly what fell, and it takes several.
   claim every i, was in old @incidents { fell(was, @incidents[i]) == result.has(was) }
   claim every incident in result { (old @incidents).has(incident) }
-  claim result.size != 1
+  claim result.is_empty() or result.size >= 3
   claim every i, was in old @incidents {
     if not was.thing.subject.is_related_to(trifle.subject) { @incidents[i] == was }
   }

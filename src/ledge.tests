@@ -12,15 +12,16 @@ test "a trifle pushes its own subject by two, a neighbor by one, and the rest no
   expect slights([:oboe, :spoon]).statuses() == [:waiting(0), :waiting(0)]
 }
 
-test "one incident hangs on the edge until another falls with it" {
-  var ledge = slights([:umbrella, :sweater, :lasagna])
-  expect ledge.statuses() == [:waiting(4), :waiting(2), :waiting(0)]
-  expect ledge.add(:spoon, :kindness).map(fallen => fallen.thing) == [:umbrella, :sweater]
-  expect ledge.statuses() == [:spoken(:spoon), :spoken(:spoon), :waiting(2), :waiting(0)]
+test "two incidents hang on the edge until a third falls with them" {
+  var ledge = slights([:umbrella, :sweater, :lasagna, :shelf])
+  expect ledge.statuses() == [:waiting(4), :waiting(4), :waiting(2), :waiting(0)]
+  expect ledge.add(:spoon, :kindness).map(fallen => fallen.thing) == [:umbrella, :sweater, :lasagna]
+  expect ledge.statuses()
+    == [:spoken(:spoon), :spoken(:spoon), :spoken(:spoon), :waiting(2), :waiting(0)]
 }
 
 test "an outburst leaves an unrelated incident hanging" {
-  ledge = slights([:oboe, :loaf, :novel, :umbrella, :sweater, :lasagna, :spoon])
+  ledge = slights([:oboe, :loaf, :novel, :umbrella, :sweater, :lasagna, :shelf, :spoon])
   expect ledge.statuses()[0] == :waiting(4)
   expect ledge.statuses()[3] == :spoken(:spoon)
 }
