@@ -46,3 +46,10 @@ pub fn Deal.wanted(self, subject: Subject) -> Manner {
 pub fn Deal.feeling_about(self, thing: Thing, manner: Manner) -> Feeling {
   if manner == @wanted(thing.subject) { :kindness } else { :slight }
 }
+
+// Returns what the player must have chosen, for Martin to feel that way.
+pub fn Deal.manner_behind(self, thing: Thing, feeling: Feeling) -> Manner {
+  claim @feeling_about(thing, result) == feeling
+
+  if @feeling_about(thing, :familiar) == feeling { :familiar } else { :polite }
+}

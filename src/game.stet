@@ -5,14 +5,17 @@ import ./ledge { Ledge, fell }
 import ./page { Paragraph }
 import ./scenes/catalog { scene_of }
 import ./speech
+import ./talk { Reply, remark }
+import ./things { Thing }
 
-pub type Phase = morning | evening | over
+// Night comes early, when a misstep sends Martin to bed.
+pub type Phase = morning | evening | night | over
 
 pub type Game {
   deal: Deal,
   ledge: Ledge,
   day: Int = 0,
-  outburst_count: Int = 0,
+  outburst_trifles: List<Thing> = [],
   pub readonly phase: Phase = :morning,
 }
 
@@ -25,6 +28,8 @@ const introduction = """
 
 const commands = Paragraph.rows([
   "1 or 2           make the day's choice",
+  "ask fern         ask about an earlier incident, by its name",
+  "sorry fern, rug  apologize for the incidents that you name",
   "sleep            end the day (an empty line will do)",
   "help, quit",
 ])
@@ -42,8 +47,23 @@ pub fn Game.respond(edit self, command: Command) -> List<Paragraph> {
     if fell(was, @ledge.incidents[i]) { result.has(speech.hint(was, @today().thing)) }
   }
 
+  // An apology leaves alone all that it doesn't name.
+  claim if command is :sorry(named) {
+    every i, was in old @ledge.incidents { named.has(was.thing) or @ledge.incidents[i] == was }
+  }
+
   match command {
     :choose(number) => @choose(number)
+    :ask(_) | :sorry(_) if @phase == :morning => [:prose("You can talk this evening."), @prompt()]
+    :ask(_) | :sorry(_) if @phase != :evening => [:prose("He snores, pointedly."), @prompt()]
+    :ask(named) => {
+      reply = @ask(named)
+      @hear(reply)
+    }
+    :sorry(named) => {
+      reply = @apologize(named)
+      @hear(reply)
+    }
     :blank | :sleep => @sleep()
     :help => [commands, @prompt()]
     :unknown => [:prose("That isn't something you can do here. You can type:"), commands, @prompt()]
@@ -67,11 +87,15 @@ fn Game.scene(self) -> List<Paragraph> {
 
 // Says what the game is waiting for.
 fn Game.prompt(self) -> Paragraph {
-  if @phase != :morning { return :prose("[Evening. Press Enter to sleep.]") }
-
-  scene = scene_of(@today().thing)
-  [first, second] = @today().menu
-  :rows(["1  {scene.choice(first).deed}", "2  {scene.choice(second).deed}"])
+  match @phase {
+    :morning => {
+      scene = scene_of(@today().thing)
+      [first, second] = @today().menu
+      :rows(["1  {scene.choice(first).deed}", "2  {scene.choice(second).deed}"])
+    }
+    :evening => :prose("[ask NAME, sorry NAME, or Enter to sleep]")
+    :night | :over => :prose("[Martin has gone to bed early. Press Enter to sleep.]")
+  }
 }
 
 fn Game.choose(edit self, number: Int) -> List<Paragraph> {
@@ -82,17 +106,55 @@ fn Game.choose(edit self, number: Int) -> List<Paragraph> {
   fallen = @ledge.add(trifle, @deal.feeling_about(trifle, @today().menu[number - 1]))
   @phase = :evening
   if fallen.is_empty() {
-    return [speech.denial(@ledge, @day - @outburst_count), @prompt()]
+    return [speech.denial(@ledge, @day - @outburst_trifles.size), @prompt()]
   }
 
-  var said = speech.outburst(trifle, fallen, @outburst_count)
-  @outburst_count += 1
+  var said = speech.outburst(trifle, fallen, @outburst_trifles.size)
+  @outburst_trifles.push(trifle)
   said.push(@prompt())
   said
 }
 
+fn Game.is_tonights_trifle(self, thing: Thing) -> Bool {
+  @outburst_trifles.has(thing) and thing == @today().thing
+}
+
+fn not_about(trifle: Thing) -> Paragraph {
+  :prose("Martin stares at you. \"It isn't about the {trifle.name}.\"")
+}
+
+// What hasn't happened yet is treated like any other unknown word, so it gives nothing away.
+fn Game.remembered(self, named: [Thing]) -> List<Thing> {
+  named.filter(thing => @ledge.remembers(thing))
+}
+
+fn Game.ask(edit self, named: [Thing]) -> Reply {
+  match @remembered(named) {
+    [] => remark("\"About what?\" says Martin. Each day's heading gives an incident's name.")
+    [thing] if @is_tonights_trifle(thing) => Reply { said: [not_about(thing)] }
+    [thing] => talk.ask(edit @ledge, @deal, thing)
+    else => remark("\"One thing at a time,\" says Martin, of all people.")
+  }
+}
+
+fn Game.apologize(edit self, named: [Thing]) -> Reply {
+  if @remembered(named).is_empty() {
+    return remark("\"Sorry for what, exactly?\" Martin waits. Nothing has been cleared.")
+  }
+
+  var reply =
+    talk.apologize(edit @ledge, @deal, named.filter(thing => not @is_tonights_trifle(thing)))
+  if named.any(thing => @is_tonights_trifle(thing)) { reply.said.push(not_about(@today().thing)) }
+  reply
+}
+
+fn Game.hear(edit self, reply: Reply) -> List<Paragraph> {
+  if reply.is_misstep { @phase = :night }
+  reply.said + [@prompt()]
+}
+
 fn Game.sleep(edit self) -> List<Paragraph> {
-  if @phase != :evening { return [:prose("Make the day's choice first."), @prompt()] }
+  if @phase == :morning { return [:prose("Make the day's choice first."), @prompt()] }
   if @day + 1 == day_count {
     @phase = :over
     return [:prose("The lease is up.")]

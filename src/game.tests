@@ -1,4 +1,5 @@
 import ./command
+import ./ledge { Feeling, Status }
 
 fn text_of(paragraphs: [Paragraph]) -> Text {
   paragraphs
@@ -30,4 +31,96 @@ test "one of the two choices is a slight, and you can't tell which from his repl
   var first = Game.new(seed), second = Game.new(seed)
   expect first.enter("1") == second.enter("2")
   expect first.ledge.incidents[0].feeling != second.ledge.incidents[0].feeling
+}
+
+fn Game.cause(edit self, feeling: Feeling) -> Text {
+  is_first = @deal.feeling_about(@today().thing, @today().menu[0]) == feeling
+  @enter(if is_first { "1" } else { "2" })
+}
+
+fn Game.status(self, thing: Thing) -> Status? {
+  @ledge.incidents.first_where(incident => incident.thing == thing)?.status
+}
+
+// The evening of day 5. The taxi, the umbrella and the one kindness, the lasagna, have just fallen.
+// The bicycle and the spoon are waiting.
+fn after_the_spoon() -> Game {
+  var game = Game.new(6)
+  for feeling in [Feeling.slight, :kindness, :slight, :slight] {
+    _ = game.cause(feeling)
+    _ = game.enter("")
+  }
+
+  _ = game.cause(:slight)
+  game
+}
+
+test "it isn't about the spoon, until the next day" {
+  var game = after_the_spoon()
+  expect game.enter(each("ask spoon", "sorry spoon")).contains("It isn't about the spoon.")
+  expect game == after_the_spoon()
+
+  for line in ["", "1", "sorry spoon"] { _ = game.enter(line) }
+  expect game.status(:spoon) == :resolved(:caught)
+}
+
+test "he keeps talking for as long as you ask about the right things" {
+  var game = after_the_spoon()
+  expect game.enter("ask taxi").contains("That's the taxi cleared away.")
+  expect game.enter("ask taxi").contains("We've done the taxi")
+  _ = game.enter("ask lasagna")
+  expect game.status(:taxi) == :resolved(:cleared) and game.status(:lasagna) == :resolved(:thanked)
+  expect game.status(:umbrella) == :spoken(:spoon) and game.phase == :evening
+}
+
+test "he answers for the choice that you really made" {
+  var game = Game.new(6)
+  number = each(1, 2)
+  taxi = scene_of(:taxi)
+  menu = text_of([game.prompt()])
+  chosen = if menu.contains("{number}  {taxi.polite.deed}") { taxi.polite } else { taxi.familiar }
+  _ = game.enter("{number}")
+  for line in ["", "1", "", "1", "", "1", "", "1"] { _ = game.enter(line) }
+
+  was_slight = game.ledge.incidents[0].feeling == :slight
+  expect game.enter("ask taxi")
+    .contains(text_of([:prose(if was_slight { chosen.hurt } else { chosen.glad })]))
+}
+
+test "a flood of gratitude names each kindness that it brings down" {
+  var game = Game.new(6)
+  for _ in 0..5 {
+    _ = game.enter("")
+    _ = game.cause(:kindness)
+  }
+
+  flood = game.enter("ask taxi")
+  expect flood.contains("And the bicycle!") and flood.contains("Oh, and the spoon!")
+}
+
+test "a misstep ends the evening, and you can try again tomorrow" {
+  var game = after_the_spoon()
+  expect game.enter(each("ask bicycle", "sorry lasagna")).contains("gone to bed")
+  before = game
+  expect game.enter(each("ask taxi", "sorry taxi")).starts_with("He snores")
+  expect game == before
+
+  _ = game.enter("")
+  expect game.enter("ask taxi").starts_with("You can talk this evening.")
+  _ = game.enter("1")
+  expect game.enter("ask taxi").contains("cleared away")
+}
+
+test "a vague line, or one about the future, costs nothing and clears nothing" {
+  var game = after_the_spoon()
+  _ = game.enter(each("sorry for everything", "sorry fern", "ask", "ask fern", "ask taxi umbrella"))
+  expect game == after_the_spoon()
+}
+
+test "an apology clears what it names, and not the rest of the outburst" {
+  var game = after_the_spoon()
+  reply = game.enter("sorry about the taxi, the bicycle and the spoon")
+  expect reply.contains("The taxi. Yes.") and reply.contains("The bicycle? I hadn't")
+  expect game.ledge.incidents.map(incident => incident.status)
+    == [:resolved(:cleared), :spoken(:spoon), :spoken(:spoon), :resolved(:caught), :waiting(0)]
 }
