@@ -5,6 +5,8 @@ pub type Command =
   | choose(Int)
   | ask(List<Thing>)
   | sorry(List<Thing>)
+  | diary(List<Thing>)
+  | think
   | blank
   | sleep
   | help
@@ -21,6 +23,8 @@ pub fn parse(line: Str) -> Command {
   words = lowered.split_in(between_words).filter(word => not word.is_empty())
   match words {
     ["sleep" | "bed" | "next" | "goodnight"] | ["go", "to", "sleep" | "bed"] => :sleep
+    ["diary", ..] => :diary(things_in(words))
+    ["think"] => :think
     ["help"] => :help
     ["quit" | "exit"] => :quit
     else => parse_sentence(words)

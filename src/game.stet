@@ -1,6 +1,7 @@
 // The month, as a value that takes one command at a time and returns what to print.
 import ./command { Command }
 import ./deal { Day, Deal, day_count }
+import ./diary
 import ./ledge { Ledge, fell }
 import ./page { Paragraph }
 import ./scenes/catalog { scene_of }
@@ -30,6 +31,8 @@ const commands = Paragraph.rows([
   "1 or 2           make the day's choice",
   "ask fern         ask about an earlier incident, by its name",
   "sorry fern, rug  apologize for the incidents that you name",
+  "diary            list what you did, or reread a day: diary fern",
+  "think            go over what he said that's still unexplained",
   "sleep            end the day (an empty line will do)",
   "help, quit",
 ])
@@ -64,6 +67,8 @@ pub fn Game.respond(edit self, command: Command) -> List<Paragraph> {
       reply = @apologize(named)
       @hear(reply)
     }
+    :diary(named) => @read_diary(named) + [@prompt()]
+    :think => diary.loose_ends(@ledge) + [@prompt()]
     :blank | :sleep => @sleep()
     :help => [commands, @prompt()]
     :unknown => [:prose("That isn't something you can do here. You can type:"), commands, @prompt()]
@@ -130,7 +135,7 @@ fn Game.remembered(self, named: [Thing]) -> List<Thing> {
 
 fn Game.ask(edit self, named: [Thing]) -> Reply {
   match @remembered(named) {
-    [] => remark("\"About what?\" says Martin. Each day's heading gives an incident's name.")
+    [] => remark("\"About what?\" says Martin. Your diary has the names to use.")
     [thing] if @is_tonights_trifle(thing) => Reply { said: [not_about(thing)] }
     [thing] => talk.ask(edit @ledge, @deal, thing)
     else => remark("\"One thing at a time,\" says Martin, of all people.")
@@ -151,6 +156,15 @@ fn Game.apologize(edit self, named: [Thing]) -> Reply {
 fn Game.hear(edit self, reply: Reply) -> List<Paragraph> {
   if reply.is_misstep { @phase = :night }
   reply.said + [@prompt()]
+}
+
+fn Game.read_diary(self, named: [Thing]) -> List<Paragraph> {
+  var entries = List<Paragraph>()
+  for at, incident in @ledge.incidents {
+    if named.has(incident.thing) { entries.push(diary.entry(@deal, incident, at + 1)) }
+  }
+
+  if entries.is_empty() { [diary.index(@ledge, @deal)] } else { entries }
 }
 
 fn Game.sleep(edit self) -> List<Paragraph> {

@@ -124,3 +124,29 @@ test "an apology clears what it names, and not the rest of the outburst" {
   expect game.ledge.incidents.map(incident => incident.status)
     == [:resolved(:cleared), :spoken(:spoon), :spoken(:spoon), :resolved(:caught), :waiting(0)]
 }
+
+test "the diary shows what you did, and not how he took it or whether it fell" {
+  var game = after_the_spoon()
+  _ = game.enter("ask taxi")
+  expect game.enter(each("diary", "diary fern")) == """
+     1  taxi         (cleared)
+     2  lasagna      You have crackers instead.
+     3  umbrella     You borrow it.
+     4  bicycle      You ride it there.
+     5  spoon        You use it.
+    [ask NAME, sorry NAME, or Enter to sleep]
+    """
+  expect game.enter("diary lasagna").starts_with("Day 2. It's midnight")
+  expect Game.new(6).read_diary([]) == [:prose("Nothing has happened yet. Everything is fine.")]
+}
+
+test "thinking brings back just the hints that are still unexplained" {
+  var game = after_the_spoon()
+  _ = game.enter("ask taxi")
+  thought = game.enter("think")
+  expect thought.contains("the last corner of the spoon") and thought.contains("wooden beak")
+  expect not thought.contains("Jolene") and not thought.contains("Hastings")
+
+  for line in ["ask lasagna", "sorry umbrella"] { _ = game.enter(line) }
+  expect game.enter("think").starts_with("Nothing he has said")
+}

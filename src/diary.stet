@@ -1,0 +1,53 @@
+// What the player has seen and heard, to look back on. It gives away nothing else.
+import ./deal { Deal }
+import ./ledge { Incident, Ledge, Outcome }
+import ./page { Paragraph }
+import ./scenes/catalog { scene_of }
+import ./speech
+
+table label(outcome: Outcome) -> Str {
+  :cleared    => "cleared"
+  :caught     => "caught in time"
+  :thanked    => "thanked"
+  :taken_back => "taken back"
+}
+
+fn deed(deal: Deal, incident: Incident) -> Text {
+  scene = scene_of(incident.thing)
+  scene.choice(deal.manner_behind(incident.thing, incident.feeling)).deed
+}
+
+// One line for each day: what you did, or else how it ended.
+pub fn index(ledge: Ledge, deal: Deal) -> Paragraph {
+  if ledge.incidents.is_empty() {
+    return :prose("Nothing has happened yet. Everything is fine.")
+  }
+
+  var rows = List<Text>()
+  for at, incident in ledge.incidents {
+    note = if incident.status is :resolved(outcome) {
+      "({label(outcome)})"
+    } else {
+      deed(deal, incident)
+    }
+
+    day = "{at + 1}"
+    rows.push("{day.pad_start(2)}  {incident.thing.name.pad_end(12)} {note}")
+  }
+
+  :rows(rows)
+}
+
+pub fn entry(deal: Deal, incident: Incident, day: Int) -> Paragraph {
+  :prose("Day {day}. {scene_of(incident.thing).setup} {deed(deal, incident)}")
+}
+
+// The lines from his speeches that you haven't got to the bottom of.
+pub fn loose_ends(ledge: Ledge) -> List<Paragraph> {
+  var said: List<Paragraph> = [:prose("You keep coming back to what he said:")]
+  for incident in ledge.incidents {
+    if incident.status is :spoken(trifle) { said.push(speech.hint(incident, trifle)) }
+  }
+
+  if said.size > 1 { said } else { [:prose("Nothing he has said is nagging at you.")] }
+}
