@@ -2,6 +2,7 @@
 import ./command { Command }
 import ./deal { Day, Deal, day_count }
 import ./diary
+import ./ending
 import ./ledge { Ledge, fell }
 import ./page { Paragraph }
 import ./scenes/catalog { scene_of }
@@ -171,7 +172,7 @@ fn Game.sleep(edit self) -> List<Paragraph> {
   if @phase == :morning { return [:prose("Make the day's choice first."), @prompt()] }
   if @day + 1 == day_count {
     @phase = :over
-    return [:prose("The lease is up.")]
+    return ending.narrate(@ledge, @deal)
   }
 
   @day += 1

@@ -150,3 +150,53 @@ test "thinking brings back just the hints that are still unexplained" {
   for line in ["ask lasagna", "sorry umbrella"] { _ = game.enter(line) }
   expect game.enter("think").starts_with("Nothing he has said")
 }
+
+test "the ending shows each incident once, and adds them up" {
+  var game = after_the_spoon()
+  _ = game.enter("ask lasagna")
+  expect text_of(ending.narrate(game.ledge, game.deal)).ends_with("""
+    Still waiting (2):
+    | (-spoon)
+    |
+    | (-bicycle)
+    |
+    |
+    '========== the edge ==========
+    Spoken, but never understood (2): -taxi -umbrella
+    Resolved (1): +lasagna
+    Warmth: -4. You end as strangers (ending 1 of 4).
+    """)
+}
+
+// A listener asks about all that fell. A learner also remembers what that showed about a subject.
+type Player = silent | listener | learner
+
+fn ending_for(player: Player, seed: Int) -> ending.Ending {
+  var game = Game.new(seed)
+  while game.phase != :over {
+    subject = game.today().thing.subject
+    has_learned = game.ledge.incidents.any(
+      past => past.thing.subject == subject and past.status is :resolved(_)
+    )
+    _ = if player == :learner and has_learned { game.cause(:kindness) } else { game.enter("1") }
+    if player != :silent {
+      for fallen in game.ledge.incidents.filter(incident => incident.status is :spoken(_)) {
+        _ = game.enter("ask {fallen.thing.name}")
+      }
+    }
+
+    _ = game.enter("")
+  }
+
+  ending.earned_by(game.ledge.warmth())
+}
+
+test "the closer you listen, the better it usually ends" {
+  (player, usual) = each(
+    (Player.silent, ending.Ending.strangers),
+    (Player.listener, ending.Ending.friends),
+    (Player.learner, ending.Ending.family),
+  )
+  endings = List.filled_by(100, seed => ending_for(player, seed))
+  expect endings.count(reached => reached == usual) > 60
+}

@@ -53,6 +53,21 @@ pub fn Ledge.remembers(self, thing: Thing) -> Bool {
   @incidents.any(incident => incident.thing == thing)
 }
 
+table worth(status: Status, feeling: Feeling) -> Int {
+  :resolved(:thanked)    | _         => 2
+  :resolved(:caught)     | _         => 1
+  :resolved(:cleared)    | _         => 0
+  :resolved(:taken_back) | _         => -2
+  _                      | :kindness => 1
+  :waiting(_)            | :slight   => -1
+  :spoken(_)             | :slight   => -2
+}
+
+// The score is worked out from the incidents and never stored, so none can add to it twice.
+pub fn Ledge.warmth(self) -> Int {
+  @incidents.sum(incident => worth(incident.status, incident.feeling))
+}
+
 // Returns where a new trifle pushes this incident, or none if it doesn't touch it.
 fn Incident.pushed_to(self, trifle: Thing) -> Position? {
   :waiting(position) = @status else return none
@@ -118,6 +133,9 @@ pub fn Ledge.ask(edit self, thing: Thing) -> Answer {
       was.feeling == :kindness and @incidents[i].status == :resolved(:thanked)
     }
   }
+
+  // It never hurts to ask.
+  claim @warmth() >= (old self).warmth()
 
   at = @incidents.find_where(incident => incident.thing == thing) else panic("it's remembered")
   match (@incidents[at].status, @incidents[at].feeling) {

@@ -1,0 +1,109 @@
+// The day the lease is up: Martin's decision, and the first look at the ledge.
+import ./deal { Deal }
+import ./ledge { Incident, Ledge, edge }
+import ./page { Paragraph }
+import ./scenes/scene { Manner }
+import ./things { Subject }
+
+pub type Ending = strangers | tenants | friends | family
+
+pub fn earned_by(warmth: Int) -> Ending {
+  if warmth < 0 { return :strangers }
+  if warmth < 15 { return :tenants }
+  if warmth < 35 { :friends } else { :family }
+}
+
+fn story(ending: Ending) -> Text {
+  match ending {
+    :strangers => """
+      Martin's room is empty, and vacuumed. He has found a place nearer to work, on the far side of
+      town from his work. The note says that everything was fine. He has taken the spoon.
+      """
+    :tenants => """
+      Martin renews the lease, month to month. You hold doors for each other. Sometimes at night you
+      hear him in the kitchen, rehearsing something about a colander.
+      """
+    :friends => """
+      Martin signs for another year. Handing back your pen, he says, "It annoyed me that you chewed
+      this." It happened only that morning. You're both a little shaken.
+      """
+    :family => """
+      The lease is on the table, already signed. Next to it is a long, thin parcel from Portugal.
+      It's a second spoon. He has bent the neck himself. "It isn't about the spoon," he says. You
+      tell him that you know.
+      """
+  }
+}
+
+table wish(subject: Subject, manner: Manner) -> Str {
+  :belongings | :familiar => "treat his things as yours"
+  :belongings | :polite   => "leave his things alone"
+  :money      | :familiar => "stop counting"
+  :money      | :polite   => "settle up to the cent"
+  :ambitions  | :familiar => "tell him the truth"
+  :ambitions  | :polite   => "cheer him on"
+  :company    | :familiar => "come in without being asked"
+  :company    | :polite   => "let him be alone sometimes"
+  :chores     | :familiar => "pitch in"
+  :chores     | :polite   => "trust him with his own jobs"
+}
+
+fn signed_name(incident: Incident) -> Text {
+  sign = if incident.feeling == :kindness { "+" } else { "-" }
+  "{sign}{incident.thing.name}"
+}
+
+// Draws the ledge from its back to its edge.
+fn picture(waiting: [Incident]) -> Paragraph {
+  var rows = List<Text>()
+  for position in 0..=edge {
+    coins = waiting.filter(incident => incident.status == :waiting(position))
+    rows.push("|" + coins.map(coin => " ({signed_name(coin)})").join(""))
+  }
+
+  rows.push("'========== the edge ==========")
+  :rows(rows)
+}
+
+fn listing(heading: Str, incidents: [Incident]) -> Paragraph {
+  names = if incidents.is_empty() { "nothing" } else { incidents.map(signed_name).join(" ") }
+  :prose("{heading} ({incidents.size}): {names}")
+}
+
+data Tally { waiting: List<Incident>, spoken: List<Incident>, resolved: List<Incident> }
+
+fn tally(ledge: Ledge) -> Tally {
+  claim result.waiting.size + result.spoken.size + result.resolved.size == ledge.incidents.size
+  claim every incident in ledge.incidents {
+    result.waiting.has(incident) or result.spoken.has(incident) or result.resolved.has(incident)
+  }
+
+  Tally {
+    waiting: ledge.incidents.filter(incident => incident.status is :waiting(_)),
+    spoken: ledge.incidents.filter(incident => incident.status is :spoken(_)),
+    resolved: ledge.incidents.filter(incident => incident.status is :resolved(_)),
+  }
+}
+
+pub fn narrate(ledge: Ledge, deal: Deal) -> List<Paragraph> {
+  warmth = ledge.warmth()
+  ending = earned_by(warmth)
+  sorted = tally(ledge)
+  [
+    :prose("--- The first of March ---"),
+    :prose(story(ending)),
+    :prose("All he ever wanted was for you to:"),
+    :rows(Subject.all.map(subject => "* {wish(subject, deal.wanted(subject))}")),
+    :prose("Here is the ledge, with + for a kindness and - for a slight."),
+    :prose("Still waiting ({sorted.waiting.size}):"),
+    picture(sorted.waiting),
+    listing("Spoken, but never understood", sorted.spoken),
+    listing("Resolved", sorted.resolved),
+    :prose(
+      "Warmth: {warmth}. You end as {ending.name} (ending {Int(ending) + 1} of {Ending.all.size})."
+    ),
+  ]
+}
+
+expect [-1, 0, 14, 15, 34, 35].map(earned_by)
+  == [:strangers, :tenants, :tenants, :friends, :friends, :family]
