@@ -1,5 +1,6 @@
 import ./command
 import ./ledge { Feeling, Status }
+import ./page
 
 fn text_of(paragraphs: [Paragraph]) -> Text {
   paragraphs
@@ -199,4 +200,38 @@ test "the closer you listen, the better it usually ends" {
   )
   endings = List.filled_by(100, seed => ending_for(player, seed))
   expect endings.count(reached => reached == usual) > 60
+}
+
+type Verb = ask | sorry | diary | think
+
+// What's said names recent days, since a thing picked at random has seldom happened.
+type DaysAgo = Int where 0 <= it <= 9
+data Turn { is_first: Bool, remarks: [(Verb, DaysAgo); 2] }
+
+test "any month ends, with each hint printed and every line fitting a terminal" (
+  seed: Int,
+  turns: [Turn; 28],
+) {
+  var game = Game.new(seed)
+  var transcript = game.opening()
+  for day, turn in turns {
+    trifle = game.today().thing
+    said = game.respond(:choose(if turn.is_first { 1 } else { 2 }))
+    printed = page.lines(said).join(" ")
+    for incident in game.ledge.incidents {
+      words = scene_of(incident.thing).hint.replace("THING", trifle.name).replace("\n", " ")
+      expect printed.count(words) == if incident.status == :spoken(trifle) { 1 } else { 0 }
+    }
+
+    transcript += said
+    for (verb, days_ago) in turn.remarks {
+      name = if game.deal.days.get(day - days_ago) is some(past) { past.thing.name } else { "it" }
+      transcript += game.respond(command.parse("{verb.name} {name}"))
+    }
+
+    transcript += game.respond(:sleep)
+  }
+
+  expect game.phase == :over and game.ledge.incidents.size == 28
+  expect page.lines(transcript).all(line => line.size < 80)
 }

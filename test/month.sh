@@ -1,0 +1,23 @@
+#!/bin/sh
+# Plays the built game through pipes.
+set -e
+
+# A whole month, after a line that isn't UTF-8 and a 10 MB apology.
+{
+  printf '\377\376\000\n1\nsorry '
+  yes 'so very' | head -c 10000000 | tr '\n' ' '
+  printf '\n\n'
+  for _ in $(seq 27); do printf '2\n\n'; done
+} | "$PROGRAM" --seed 6 > month.txt
+test "$(grep -c '^--- Day' month.txt)" = 28
+grep -q 'Sorry for what, exactly' month.txt
+# That leaves 18 kindnesses, 2 waiting slights and 8 spoken ones: 18 - 2 - 16.
+grep -q '^Warmth: 0. You end as tenants' month.txt
+
+# The first scene has to arrive before anything is typed.
+mkfifo typed
+"$PROGRAM" --seed 6 < typed > live.txt &
+exec 3> typed
+timeout 30 sh -c 'until grep -qs "You send him half" live.txt; do sleep 0.1; done'
+echo quit >&3
+wait $!
