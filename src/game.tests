@@ -219,7 +219,7 @@ test "any month ends, with each hint printed and every line fitting a terminal" 
     said = game.respond(:choose(if turn.is_first { 1 } else { 2 }))
     printed = page.lines(said).join(" ")
     for incident in game.ledge.incidents {
-      words = scene_of(incident.thing).hint.replace("THING", trifle.name).replace("\n", " ")
+      words = speech.naming(scene_of(incident.thing).hint, trifle.name)
       expect printed.count(words) == if incident.status == :spoken(trifle) { 1 } else { 0 }
     }
 

@@ -10,6 +10,16 @@ pub fn in_turn(wordings: [Text], turn: Int) -> Text { wordings[turn % wordings.s
 const sore_tones: List<Text> = ["bitterly", "coldly", "jaw tight", "voice rising", "glaring"]
 const warm_tones: List<Text> = ["softly", "welling up", "almost smiling", "tenderly"]
 
+// Puts the trifle's name in place of THING, with "an" before it if that's needed.
+pub fn naming(template: Str, trifle: Str) -> Text {
+  ending = if trifle[0] is 'a' | 'e' | 'i' | 'o' | 'u' { "n" } else { "" }
+  template
+    .replace("\n", " ")
+    .replace("A THING", "A{ending} THING")
+    .replace(" a THING", " a{ending} THING")
+    .replace("THING", trifle)
+}
+
 // Says of the trifle what is really true of the incident. The tone gives away how he felt.
 pub fn hint(incident: Incident, trifle: Thing) -> Paragraph {
   tone = match incident.feeling {
@@ -17,7 +27,7 @@ pub fn hint(incident: Incident, trifle: Thing) -> Paragraph {
     :kindness => in_turn(warm_tones, Int(incident.thing))
   }
 
-  words = scene_of(incident.thing).hint.replace("THING", trifle.name)
+  words = naming(scene_of(incident.thing).hint, trifle.name)
   :prose("({tone}) \"{words}\"")
 }
 
@@ -51,7 +61,7 @@ fn openings(mood: Mood, trifle: Str) -> List<Text> {
 fn closings(mood: Mood, trifle: Str) -> List<Text> {
   match mood {
     :sore => [
-      "\"That's all. It's only a {trifle}.\" He tries to slam a soft-close drawer.",
+      "\"That's all. It's only the {trifle}.\" He tries to slam a soft-close drawer.",
       "\"I think I've been very clear.\" He storms off as far as the couch.",
     ]
     :mixed => [

@@ -38,3 +38,6 @@ test "only a slight that hangs on the edge shows through a denial" {
   expect denial(ledge, 0)
     == :prose(if is_slight { "{denials[0]} {tell(:chores)}" } else { denials[0] })
 }
+
+expect naming("A THING is a\nTHING. That THING!", "oboe") == "An oboe is an oboe. That oboe!"
+expect naming("A THING is a THING.", "bus") == "A bus is a bus."
