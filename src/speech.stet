@@ -98,12 +98,34 @@ const denials: List<Text> = [
   "\"Why wouldn't it be fine?\" says Martin, when you say hello.",
 ]
 
-table tell(subject: Subject) -> Str {
-  :belongings => "He keeps picking up his own possessions and putting them down again."
-  :money      => "He is stacking the coins from the change jar into very straight towers."
-  :ambitions  => "He has left out a biography of someone who was misunderstood in his lifetime."
-  :company    => "He spends some time adjusting exactly how far open his door is."
-  :chores     => "He is wiping a counter that's already clean."
+fn tells(subject: Subject) -> List<Text> {
+  match subject {
+    :belongings => [
+      "He keeps picking up his own possessions and putting them down again.",
+      "He is gazing at a mug with his name on it.",
+      "He has started an inventory of the cupboard.",
+    ]
+    :money => [
+      "He is stacking the coins from the change jar into very straight towers.",
+      "He is smoothing out old receipts with the side of his hand.",
+      "He sighs at an advertisement for a bank.",
+    ]
+    :ambitions => [
+      "He has left out a biography of someone who was misunderstood in his lifetime.",
+      "He mentions that Van Gogh only sold one painting.",
+      "He has dug out an old school certificate, for Effort.",
+    ]
+    :company => [
+      "He spends some time adjusting exactly how far open his door is.",
+      "He hovers at the edge of the living room, neither in nor out.",
+      "He is reading an article called \"Are You an Introvert?\"",
+    ]
+    :chores => [
+      "He is wiping a counter that's already clean.",
+      "He has laminated the chore chart.",
+      "He vacuums the same yard of hallway, right outside your room.",
+    ]
+  }
 }
 
 // The words never depend on how he took today's choice. But a slight that hangs on the edge shows
@@ -113,6 +135,6 @@ pub fn denial(ledge: Ledge, turn: Int) -> Paragraph {
   hanging = ledge.incidents.first_where(
     incident => incident.feeling == :slight and incident.status == :waiting(edge)
   )
-  if hanging is some(incident) { text.add(" {tell(incident.thing.subject)}") }
+  if hanging is some(incident) { text.add(" {in_turn(tells(incident.thing.subject), turn)}") }
   :prose(text)
 }

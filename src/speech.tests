@@ -36,7 +36,7 @@ test "only a slight that hangs on the edge shows through a denial" {
 
   _ = ledge.add(:faucet, :slight)
   expect denial(ledge, 0)
-    == :prose(if is_slight { "{denials[0]} {tell(:chores)}" } else { denials[0] })
+    == :prose(if is_slight { "{denials[0]} {tells(:chores)[0]}" } else { denials[0] })
 }
 
 expect naming("A THING is a\nTHING. That THING!", "oboe") == "An oboe is an oboe. That oboe!"
