@@ -16,3 +16,22 @@
 4. My apology clears only what I named.
 5. A choice only pushes older incidents on related subjects, and they only fall several at once.
 6. Asking about something that fell always clears it or gets me thanked, and asking never hurts me.
+
+## Other rules that a player would notice
+- There are five subjects, in a ring: belongings, money, ambitions, company and chores. A choice
+  pushes its own subject two steps and its neighbors one. The edge is four steps from the back.
+- What hangs on the edge only falls with a push from a related subject. A slight that hangs there
+  shows its subject in what Martin does.
+- Each scene has a familiar choice and a polite one. He wants familiarity on two or three subjects
+  and politeness on the rest, all month. What he wants is a kindness, and the other is a slight.
+- A month has 28 of the 30 scenes. Unless you clear things early, the first outburst is about the
+  spoon, by day 6.
+- On the evening of an outburst, its trifle can't be asked about or apologized for. Trying is free.
+- Gratitude also resolves every waiting kindness on a related subject.
+- A line that names nothing that has happened, or only what's resolved, costs nothing.
+- An apology stops naming things at "but", "except", "ask" or "talk", or at a refusal such as "not
+  the lamp" or "not sorry".
+- Warmth is the score. A kindness is worth 1, or 2 if thanked, or -2 if taken back. A slight is
+  worth -1 while waiting, -2 once spoken, 0 if cleared, and 1 if caught before it fell.
+- You end as strangers below 0, tenants below 15, friends below 35, and otherwise as family.
+- The end of the input is the same as `quit`.
