@@ -29,8 +29,13 @@
 - On the evening of an outburst, its trifle can't be asked about or apologized for. Trying is free.
 - Gratitude also resolves every waiting kindness on a related subject.
 - A line that names nothing that has happened, or only what's resolved, costs nothing.
-- An apology stops naming things at "but", "except", "ask" or "talk", or at a refusal such as "not
-  the lamp" or "not sorry".
+- An apology names the first thing after its "sorry" or "apologize", and those listed with it. The
+  list ends with the sentence, or at other talk, as in "sorry about the taxi, I liked the lasagna".
+  Another "sorry" starts another list. In doubt it names less, since trying again is free.
+- A sentence stops naming things at a word such as "but", "except", "than", "ask" or "talk", or at a
+  refusal such as "not my umbrella" or "not sorry".
+- A refusal ("I won't apologize"), a question ("Should I apologize?") and a demand ("you should
+  apologize") name nothing.
 - Warmth is the score. A kindness is worth 1, or 2 if thanked, or -2 if taken back. A slight is
   worth -1 while waiting, -2 once spoken, 0 if cleared, and 1 if caught before it fell.
 - You end as strangers below 0, tenants below 15, friends below 35, and otherwise as family.

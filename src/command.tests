@@ -22,3 +22,102 @@ test "an apology doesn't name what it sets aside" {
   expect parse("sorry for the fern, {rest}") == :sorry([:fern])
   expect parse("I'm not sorry about the fern") == :sorry([])
 }
+
+test "an apology can be put in many ways" {
+  line = each(
+    "sorry taxi fern",
+    "sorry: taxi/fern",
+    "sorry taxi sorry fern",
+    "Sorry, Martin, about the taxi, and the fern too!",
+    "I’m so very sorry about the taxi as well as the fern",
+    "I'd like to apologise for the taxi fare and your poor fern",
+    "sorry I didn't water the fern, and also for the taxi",
+    "sorry for splitting the taxi and not watering the fern",
+    "Sorry about the taxi. I liked the lasagna. Sorry about the fern.",
+    "sorry about the taxi, I liked the lasagna, and I'm sorry about the fern",
+    "I'm not sorry about the lamp. I do apologize for the taxi & the fern",
+    "sorry about the taxi and the fern, can we talk about the lamp?",
+  )
+  expect parse(line) == :sorry([:taxi, :fern])
+}
+
+test "every thing can be named, alone or with any other" {
+  for first in Thing.all {
+    expect parse("ask about the {first.name}") == :ask([first])
+    expect parse("diary {first.name}") == :diary([first])
+    for second in Thing.all {
+      both = Thing.all.filter(thing => thing == first or thing == second)
+      expect parse("sorry for the {first.name} and the {second.name}") == :sorry(both)
+    }
+  }
+}
+
+const joints: List<Text> = [". ", "! ", "; ", ", ", " and ", ", and ", " - ", "—", " (", " "]
+
+const mentions: List<Text> = [
+  "I liked the lasagna",
+  "I like the lasagna",
+  "I liked dinner and the lasagna",
+  "loved the lasagna, the rug and the lamp",
+  "thanks for the lasagna",
+  "my thanks for the lasagna",
+  "the lasagna was great",
+  "the lasagna's fine",
+  "you should apologize for the lasagna",
+]
+
+const exceptions: List<Text> = [
+  "not my umbrella",
+  "not that umbrella or the lamp",
+  "not really the umbrella",
+  "never the umbrella",
+  "rather than the umbrella",
+  "instead of the umbrella",
+  "excluding the umbrella",
+  "as opposed to the umbrella",
+  "the umbrella not so much",
+]
+
+const refusals: List<Text> = [
+  "I won't apologize for the fern",
+  "I won’t apologize for the fern",
+  "I wont apologize for the fern and the lamp",
+  "I'm not really sorry about the fern",
+  "I am not, in fact, sorry about the fern",
+  "I refuse to say sorry for the fern",
+  "I'll never apologize for the fern",
+  "I'm hardly sorry about the fern",
+  "I'm anything but sorry about the fern",
+  "I'd sooner move out than apologize for the fern",
+  "sorry not sorry about the fern",
+  "why should I apologize for the fern",
+]
+
+test "an apology doesn't name what's mentioned, set aside or refused after it" {
+  for joint in joints {
+    for aside in mentions + exceptions + refusals {
+      line = "sorry for the taxi{joint}{aside}"
+      expect (line, parse(line)) == (line, Command.sorry([:taxi]))
+    }
+  }
+}
+
+test "an apology doesn't name what's mentioned before it" {
+  expect parse("{each(mentions)}{each(". ", "? ", ", ", " and ")}sorry about the taxi")
+    == :sorry([:taxi])
+}
+
+test "a refusal names nothing" { expect parse(each(refusals)) == :sorry([]) }
+
+test "nor does a question, or an apology for everything else" {
+  line = each(
+    "Should I apologize for the taxi?",
+    "Sorry for the taxi and the lamp? Never.",
+    "are you sorry about the taxi",
+    "Sorry. The taxi was fine.",
+    "sorry, I liked the taxi",
+    "sorry for everything apart from the taxi",
+    "sorry for everything other than the taxi",
+  )
+  expect parse(line) == :sorry([])
+}

@@ -126,6 +126,19 @@ test "an apology clears what it names, and not the rest of the outburst" {
     == [:resolved(:cleared), :spoken(:spoon), :spoken(:spoon), :resolved(:caught), :waiting(0)]
 }
 
+test "an apology leaves alone what the line only mentions" {
+  var game = after_the_spoon(), plain = after_the_spoon()
+  line = each("I liked the lasagna. Sorry about the taxi", "sorry for taxi and not my umbrella")
+  expect game.enter(line) == plain.enter("sorry taxi")
+  expect game == plain and game.status(:taxi) == :resolved(:cleared)
+}
+
+test "a refusal to apologize changes nothing" {
+  var game = after_the_spoon()
+  expect game.enter("I won't apologize for the taxi").contains("Nothing has been cleared.")
+  expect game == after_the_spoon()
+}
+
 test "the diary shows what you did, and not how he took it or whether it fell" {
   var game = after_the_spoon()
   _ = game.enter("ask taxi")

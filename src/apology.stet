@@ -1,0 +1,74 @@
+// Works out what a typed apology names. To name too much can spoil a kindness for good, and to name
+// too little costs nothing, so wording that isn't recognized ends the list.
+import ./things { Thing }
+import ./words { Word }
+
+pub fn named_by(line: [Word]) -> List<Thing> {
+  named = line.split_where(word => word == :stop).flat_map(named_by_sentence)
+  Thing.all.filter(thing => named.has(thing))
+}
+
+fn named_by_sentence(sentence: [Word]) -> List<Thing> {
+  meant = before_exception(sentence)
+  if meant.has(:question_mark) { return [] }
+
+  var named = List<Thing>(), is_listing = false
+  for phrase in meant.split_where(word => word == :pause) {
+    first_name = phrase.find_where(word => word is :name(_)) else phrase.size
+    if opens_apology(phrase[..first_name]) {
+      rest = phrase[first_name..]
+      is_listing = is_list_item(rest) or rest is [_, :other]  // as in "the taxi fare"
+      named += names_in(if is_listing { rest } else { rest.first_items(1) })
+    } else {
+      is_listing = is_listing and is_list_item(phrase)
+      if is_listing { named += names_in(phrase) }
+    }
+
+    // A negation may reach past its phrase, as in "I am not, in fact, sorry".
+    if not is_listing and phrase.has(:negation) { break }
+  }
+
+  named
+}
+
+// Leaves out the rest of "sorry for the fern, not the lamp", so that the lamp isn't named.
+fn before_exception(sentence: [Word]) -> [Word] {
+  for at, word in sentence {
+    is_refusal = word == :negation and sentence.get(at + 1) is some(next) and can_be_refused(next)
+    if is_refusal or word is :exception | :question { return sentence[..at] }
+  }
+
+  sentence
+}
+
+// Any other "not" may be part of the apology, as in "sorry for not watering the fern".
+fn can_be_refused(word: Word) -> Bool { word is :article | :preposition | :apology | :name(_) }
+
+// "I'm so sorry I ate the" does, but "I won't apologize for the" and "you'll be sorry" don't.
+fn opens_apology(start: [Word]) -> Bool {
+  verb = start.find_last_where(word => word == :apology) else return false
+  start[..verb].all(word => word is :lead_in | :filler | :apology)
+}
+
+// "Your green sweater" and "for not watering the fern" are, but "I liked the lasagna" isn't.
+fn is_list_item(phrase: [Word]) -> Bool {
+  for at, word in phrase {
+    previous = phrase.get(at - 1)
+    next = phrase.get(at + 1)
+    fits = match word {
+      :name(_) | :article | :preposition | :apology | :filler => true
+      :negation => next == :gerund
+      :gerund => next is some(:article | :name(_))
+      :other => previous == :article and next is some(:name(_))
+      else => false
+    }
+
+    if not fits { return false }
+  }
+
+  true
+}
+
+fn names_in(phrase: [Word]) -> List<Thing> {
+  phrase.filter_map(word => if word is :name(thing) { thing } else { none })
+}

@@ -1,0 +1,76 @@
+// Sorts the words and marks of a typed line by the part that they can play in an apology.
+import ./things { Thing }
+
+pub type Word =
+  | name(Thing)
+  | apology
+  | question
+  | negation
+  | exception  // sets aside what follows it
+  | lead_in    // can lead up to an apology, as in "I'd like to say"
+  | filler     // can go anywhere in one, without changing what it means
+  | article
+  | preposition
+  | gerund  // ends in -ing
+  | other
+  | pause  // ends a phrase
+  | question_mark
+  | stop  // ends a sentence
+
+table role(spelling: Str) -> Word? {
+  "sorry" or "apologize" or "apologise"   => :apology
+  "ask" or "talk"                         => :question
+  "not" or "no" or "never" or "neither" or "nor" or "cannot" or "refuse" => :negation
+  "wont" or "dont" or "cant" or "nothing" => :negation
+  "but" or "except" or "excepting" or "excluding" or "besides" => :exception
+  "apart" or "aside" or "than" or "instead" or "unlike" or "ignoring" => :exception
+  "though" or "although" or "barring" or "notwithstanding" => :exception
+  "i" or "m" or "im" or "am" or "d" or "ll" or "do" or "will" or "would" => :lead_in
+  "like" or "want" or "wanted" or "need" or "have" or "must" or "should" => :lead_in
+  "let" or "me" or "to" or "say" or "just" or "please" => :lead_in
+  "so" or "very" or "really" or "truly" or "terribly" or "awfully" => :filler
+  "deeply" or "sincerely" or "honestly" or "especially" or "again" => :filler
+  "oh" or "ok" or "okay" or "hey" or "look" or "also" or "too" => :filler
+  "as" or "well" or "martin"              => :filler
+  "the" or "a" or "an" or "your" or "my" or "our" or "his" or "that" => :article
+  "for" or "about"                        => :preposition
+  "and" or "plus"                         => :pause
+  else                                    => none
+}
+
+// The spelling has to be in lower case.
+pub fn classify(spelling: Str) -> Word {
+  if Thing.from_name(spelling) is some(thing) { return :name(thing) }
+  role(spelling) else if spelling.ends_with("ing") { :gerund } else { :other }
+}
+
+pub fn read(line: Str) -> List<Word> {
+  // The last space ends the last word.
+  text = line.lower_ascii().replace("’", "'").replace("n't", " not") + " "
+  var words = List<Word>(), spelling = ""
+  for c in text.chars {
+    if c is 'a'..='z' {
+      spelling.push_char(c)
+      continue
+    }
+
+    if not spelling.is_empty() { words.push(classify(spelling)) }
+    spelling.clear()
+    match c {
+      ' ' | '\t' | '\'' | '"' | '0'..='9' => {}
+      '.' | '!' | ';' | '…' => words.push(:stop)
+      '?' => words.extend([:question_mark, :stop])
+      else => words.push(:pause)
+    }
+  }
+
+  words
+}
+
+expect read("Sorry, TAXI? Taxis!")
+  == [:apology, :pause, :name(:taxi), :question_mark, :stop, :other, :stop]
+
+expect read(each("I won't", "I won’t")) == [:lead_in, :other, :negation]
+
+// A scene called "well" would turn a courtesy into a name.
+expect Thing.all.all(thing => role(thing.name) is none)
