@@ -82,6 +82,16 @@ fn Incident.after_push(self, trifle: Thing, is_outburst: Bool) -> Incident {
   Incident { ..self, status: if falls { :spoken(trifle) } else { :waiting(position) } }
 }
 
+spec fn steps(trifle: Thing, older: Thing) -> Int {
+  if older.subject == trifle.subject { return 2 }
+  if older.subject.is_related_to(trifle.subject) { 1 } else { 0 }
+}
+
+spec fn is_pushed_to_edge(incident: Incident, trifle: Thing) -> Bool {
+  push = steps(trifle, incident.thing)
+  incident.status is :waiting(from) and push > 0 and from + push >= 4
+}
+
 // Adds an incident at the back, and returns those that it pushed off, as they were before.
 pub fn Ledge.add(edit self, trifle: Thing, feeling: Feeling) -> List<Incident> {
   require not @remembers(trifle)
@@ -94,6 +104,28 @@ pub fn Ledge.add(edit self, trifle: Thing, feeling: Feeling) -> List<Incident> {
   claim result.is_empty() or result.size >= 3
   claim every i, was in old @incidents {
     if not was.thing.subject.is_related_to(trifle.subject) { @incidents[i] == was }
+  }
+
+  // All that's pushed to the edge falls, if that makes three. The rest go as far as they're pushed.
+  spec reaching_edge = (old @incidents).count(was => is_pushed_to_edge(was, trifle))
+  claim result.size == if reaching_edge >= 3 { reaching_edge } else { 0 }
+  claim every i, was in old @incidents {
+    match was.status {
+      :waiting(_) if reaching_edge >= 3 and is_pushed_to_edge(was, trifle) =>
+        @incidents[i].status == :spoken(trifle)
+      :waiting(from) =>
+        @incidents[i].status is :waiting(to) and to == min(from + steps(trifle, was.thing), 4)
+      :spoken(_) | :resolved(_) => @incidents[i] == was
+    }
+  }
+
+  // A choice never resolves anything, or lists an incident twice.
+  claim every i, was in old @incidents {
+    if @incidents[i].status is :resolved(_) { @incidents[i] == was }
+  }
+
+  claim every i in 0..result.size {
+    every j in 0..i { result[i].thing != result[j].thing }
   }
 
   tipping = @incidents.filter(incident => incident.pushed_to(trifle) == edge)

@@ -46,6 +46,9 @@ table neighbors(subject: Subject) -> (Subject, Subject) {
 }
 
 pub fn Subject.is_related_to(self, other: Subject) -> Bool {
+  // They're at most one place apart, in the order that Subject lists them or around its ends.
+  claim result == ((Int(self) - Int(other)).abs() is 0 | 1 | 4)
+
   (left, right) = neighbors(self)
   other == self or other == left or other == right
 }
