@@ -24,6 +24,12 @@ pub type Ledge { pub readonly incidents: List<Incident> = [] }
   claim every i in 0..@incidents.size {
     every j in 0..i { @incidents[i].thing != @incidents[j].thing }
   }
+  // He never thanks you for a slight, or forgives you for a kindness.
+  claim every incident in @incidents {
+    if incident.status is :resolved(outcome) {
+      (outcome is :thanked | :taken_back) == (incident.feeling == :kindness)
+    }
+  }
   // None is forgotten or rewritten, or falls twice, and what's resolved stays resolved.
   claim every method { only_moves_on(old @incidents, @incidents) }
 
@@ -166,6 +172,30 @@ pub fn Ledge.ask(edit self, thing: Thing) -> Answer {
     }
   }
 
+  // Only gratitude reaches other incidents, and it takes just the related kindnesses that wait.
+  claim every i, was in old @incidents {
+    if was.thing != thing {
+      (@incidents[i] != was)
+        == (result is :gratitude(_)
+          and was.feeling == :kindness
+          and was.status is :waiting(_)
+          and was.thing.subject.is_related_to(thing.subject))
+    }
+  }
+
+  // The flood lists each of those once, and nothing else.
+  claim if result is :gratitude(swept) {
+    every i, was in old @incidents {
+      swept.has(was.thing) == (was.thing != thing and @incidents[i] != was)
+    }
+  }
+
+  claim if result is :gratitude(swept) {
+    every i in 0..swept.size {
+      @remembers(swept[i]) and every j in 0..i { swept[i] != swept[j] }
+    }
+  }
+
   // It never hurts to ask.
   claim @warmth() >= (old self).warmth()
 
@@ -212,6 +242,17 @@ pub fn Ledge.apologize(edit self, named: [Thing]) {
   // An apology resolves all that it names, and touches nothing else.
   claim every i, was in old @incidents {
     if named.has(was.thing) { @incidents[i].status is :resolved(_) } else { @incidents[i] == was }
+  }
+
+  claim every i, was in old @incidents {
+    if named.has(was.thing) {
+      match (was.status, was.feeling) {
+        (:waiting(_), :slight) => @incidents[i].status == :resolved(:caught)
+        (:spoken(_), :slight) => @incidents[i].status == :resolved(:cleared)
+        (:waiting(_) | :spoken(_), :kindness) => @incidents[i].status == :resolved(:taken_back)
+        (:resolved(_), _) => @incidents[i] == was
+      }
+    }
   }
 
   @incidents = @incidents.map(incident => incident.after_apology(named))
