@@ -69,8 +69,23 @@ table worth(status: Status, feeling: Feeling) -> Int {
   :spoken(_)             | :slight   => -2
 }
 
+// The scoring as NOTES.md gives it. It's kept apart from `worth`, so one slip can't change both.
+spec fn points(incident: Incident) -> Int {
+  match (incident.feeling, incident.status) {
+    (:kindness, :resolved(:thanked)) => 2
+    (:kindness, :resolved(:taken_back)) => -2
+    (:kindness, _) => 1
+    (:slight, :waiting(_)) => -1
+    (:slight, :spoken(_)) => -2
+    (:slight, :resolved(:caught)) => 1
+    (:slight, :resolved(_)) => 0
+  }
+}
+
 // The score is worked out from the incidents and never stored, so none can add to it twice.
 pub fn Ledge.warmth(self) -> Int {
+  claim result == @incidents.sum(incident => points(incident))
+
   @incidents.sum(incident => worth(incident.status, incident.feeling))
 }
 
@@ -253,6 +268,11 @@ pub fn Ledge.apologize(edit self, named: [Thing]) {
         (:resolved(_), _) => @incidents[i] == was
       }
     }
+  }
+
+  // It never hurts to apologize for slights alone.
+  claim if (old @incidents).all(was => was.feeling == :slight or not named.has(was.thing)) {
+    @warmth() >= (old self).warmth()
   }
 
   @incidents = @incidents.map(incident => incident.after_apology(named))

@@ -78,3 +78,13 @@ test "an apology that names nothing clears nothing" {
   ledge.apologize([])
   expect ledge.changes().is_empty()
 }
+
+test "warmth rises for a slight cleared or caught, and falls for a kindness taken back" {
+  var ledge = after_an_outburst()
+  expect ledge.warmth() == 0
+
+  (thing, warmth) =
+    each((Thing.umbrella, 2), (Thing.spoon, 2), (Thing.sweater, -3), (Thing.fern, -3))
+  ledge.apologize([thing])
+  expect ledge.warmth() == warmth
+}
