@@ -3,7 +3,9 @@ import ./command { Command }
 import ./deal { Day, Deal, day_count }
 import ./diary
 import ./ending
-import ./ledge { Ledge, fell }
+import ./ledge {
+  Incident, Ledge, fell, only_moves_on, was_apologized_for, were_asked_about, were_pushed,
+}
 import ./page { Paragraph }
 import ./scenes/catalog { scene_of }
 import ./speech
@@ -20,6 +22,10 @@ pub type Game {
   outburst_trifles: List<Thing> = [],
   pub readonly phase: Phase = :morning,
 }
+  // His wishes last all month, and the ledge is never swapped for one that has forgotten something.
+  claim every method {
+    @deal == old @deal and only_moves_on(old @ledge.incidents, @ledge.incidents)
+  }
 
 const introduction = """
   It's February, and the lease is up in {day_count} days. Your roommate, Martin, says that
@@ -45,6 +51,11 @@ pub fn Game.opening(self) -> List<Paragraph> {
   said + @scene()
 }
 
+// He talks in the evening, about anything but the trifle of that evening's outburst.
+spec fn Game.will_discuss(self, thing: Thing) -> Bool {
+  @phase == :evening and not (@outburst_trifles.has(thing) and @deal.days.get(@day)?.thing == thing)
+}
+
 pub fn Game.respond(edit self, command: Command) -> List<Paragraph> {
   // Whatever you typed, the reply has a hint of every incident that fell.
   claim every i, was in old @ledge.incidents {
@@ -55,6 +66,31 @@ pub fn Game.respond(edit self, command: Command) -> List<Paragraph> {
   claim if command is :sorry(named) {
     every i, was in old @ledge.incidents { named.has(was.thing) or @ledge.incidents[i] == was }
   }
+
+  // This is all that a command does to the ledge.
+  spec before = old @ledge.incidents
+  claim match command {
+    :choose(number) if old @phase == :morning and number is 1..=2 => {
+      today = (old self).today()
+      feeling = @deal.feeling_about(today.thing, today.menu[number - 1])
+      were_pushed(before, @ledge.incidents, today.thing)
+        and @ledge.incidents.last() == Incident { thing: today.thing, feeling }
+    }
+    :ask(named) if (old self).remembered(named) is [thing] and (old self).will_discuss(thing) =>
+      were_asked_about(before, @ledge.incidents, thing)
+    :sorry(named) => @ledge.incidents.size == before.size and every i, was in before {
+      if named.has(was.thing) and (old self).will_discuss(was.thing) {
+        was_apologized_for(was, @ledge.incidents[i])
+      } else {
+        @ledge.incidents[i] == was
+      }
+    }
+    else => @ledge.incidents == before
+  }
+
+  // It never hurts to ask, and it costs nothing to look back.
+  claim if command is :ask(_) { @ledge.warmth() >= (old @ledge).warmth() }
+  claim if command is :diary(_) | :think | :help | :unknown { self == old self }
 
   match command {
     :choose(number) => @choose(number)

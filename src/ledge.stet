@@ -33,7 +33,7 @@ pub type Ledge { pub readonly incidents: List<Incident> = [] }
   // None is forgotten or rewritten, or falls twice, and what's resolved stays resolved.
   claim every method { only_moves_on(old @incidents, @incidents) }
 
-spec fn only_moves_on(before: [Incident], after: [Incident]) -> Bool {
+pub spec fn only_moves_on(before: [Incident], after: [Incident]) -> Bool {
   before.size <= after.size and every i in 0..before.size {
     after[i].thing == before[i].thing
       and after[i].feeling == before[i].feeling
@@ -113,11 +113,26 @@ spec fn is_pushed_to_edge(incident: Incident, trifle: Thing) -> Bool {
   incident.status is :waiting(from) and push > 0 and from + push >= 4
 }
 
+// All that's pushed to the edge falls, if that makes three. The rest go as far as they're pushed.
+pub spec fn were_pushed(before: [Incident], after: [Incident], trifle: Thing) -> Bool {
+  reaching_edge = before.count(was => is_pushed_to_edge(was, trifle))
+  after.size == before.size + 1 and every i, was in before {
+    match was.status {
+      :waiting(_) if reaching_edge >= 3 and is_pushed_to_edge(was, trifle) =>
+        after[i].status == :spoken(trifle)
+      :waiting(from) =>
+        after[i].status is :waiting(to) and to == min(from + steps(trifle, was.thing), 4)
+      :spoken(_) | :resolved(_) => after[i] == was
+    }
+  }
+}
+
 // Adds an incident at the back, and returns those that it pushed off, as they were before.
 pub fn Ledge.add(edit self, trifle: Thing, feeling: Feeling) -> List<Incident> {
   require not @remembers(trifle)
   claim @incidents.size == (old @incidents).size + 1
   claim @incidents.last() == Incident { thing: trifle, feeling, status: :waiting(0) }
+  claim were_pushed(old @incidents, @incidents, trifle)
 
   // The result is exactly what fell, and it takes several.
   claim every i, was in old @incidents { fell(was, @incidents[i]) == result.has(was) }
@@ -125,19 +140,6 @@ pub fn Ledge.add(edit self, trifle: Thing, feeling: Feeling) -> List<Incident> {
   claim result.is_empty() or result.size >= 3
   claim every i, was in old @incidents {
     if not was.thing.subject.is_related_to(trifle.subject) { @incidents[i] == was }
-  }
-
-  // All that's pushed to the edge falls, if that makes three. The rest go as far as they're pushed.
-  spec reaching_edge = (old @incidents).count(was => is_pushed_to_edge(was, trifle))
-  claim result.size == if reaching_edge >= 3 { reaching_edge } else { 0 }
-  claim every i, was in old @incidents {
-    match was.status {
-      :waiting(_) if reaching_edge >= 3 and is_pushed_to_edge(was, trifle) =>
-        @incidents[i].status == :spoken(trifle)
-      :waiting(from) =>
-        @incidents[i].status is :waiting(to) and to == min(from + steps(trifle, was.thing), 4)
-      :spoken(_) | :resolved(_) => @incidents[i] == was
-    }
   }
 
   // A choice never resolves anything, or lists an incident twice.
@@ -163,9 +165,27 @@ fn Incident.is_swept_by(self, thanked: Thing) -> Bool {
   @feeling == :kindness and @status is :waiting(_) and @thing.subject.is_related_to(thanked.subject)
 }
 
+// A slight that fell is cleared. A kindness that fell is thanked, with the related ones that wait.
+pub spec fn were_asked_about(before: [Incident], after: [Incident], thing: Thing) -> Bool {
+  is_flood = any was in before {
+    was.thing == thing and was.feeling == :kindness and was.status is :spoken(_)
+  }
+
+  after.size == before.size and every i, was in before {
+    match (was.status, was.feeling) {
+      (:spoken(_), :slight) if was.thing == thing => after[i].status == :resolved(:cleared)
+      (:spoken(_), :kindness) if was.thing == thing => after[i].status == :resolved(:thanked)
+      (:waiting(_), :kindness) if is_flood and was.thing.subject.is_related_to(thing.subject) =>
+        after[i].status == :resolved(:thanked)
+      else => after[i] == was
+    }
+  }
+}
+
 // He only opens up about what has fallen.
 pub fn Ledge.ask(edit self, thing: Thing) -> Answer {
   require @remembers(thing)
+  claim were_asked_about(old @incidents, @incidents, thing)
   claim @incidents.size == (old @incidents).size
   claim every i, was in old @incidents {
     if was.thing == thing {
@@ -184,17 +204,6 @@ pub fn Ledge.ask(edit self, thing: Thing) -> Answer {
   claim every i, was in old @incidents {
     if was.thing != thing and @incidents[i] != was {
       was.feeling == :kindness and @incidents[i].status == :resolved(:thanked)
-    }
-  }
-
-  // Only gratitude reaches other incidents, and it takes just the related kindnesses that wait.
-  claim every i, was in old @incidents {
-    if was.thing != thing {
-      (@incidents[i] != was)
-        == (result is :gratitude(_)
-          and was.feeling == :kindness
-          and was.status is :waiting(_)
-          and was.thing.subject.is_related_to(thing.subject))
     }
   }
 
@@ -251,6 +260,15 @@ fn Incident.after_apology(self, named: [Thing]) -> Incident {
   Incident { ..self, status: :resolved(outcome) }
 }
 
+pub spec fn was_apologized_for(before: Incident, after: Incident) -> Bool {
+  match (before.status, before.feeling) {
+    (:waiting(_), :slight) => after.status == :resolved(:caught)
+    (:spoken(_), :slight) => after.status == :resolved(:cleared)
+    (:waiting(_) | :spoken(_), :kindness) => after.status == :resolved(:taken_back)
+    (:resolved(_), _) => after == before
+  }
+}
+
 pub fn Ledge.apologize(edit self, named: [Thing]) {
   claim @incidents.size == (old @incidents).size
 
@@ -260,14 +278,7 @@ pub fn Ledge.apologize(edit self, named: [Thing]) {
   }
 
   claim every i, was in old @incidents {
-    if named.has(was.thing) {
-      match (was.status, was.feeling) {
-        (:waiting(_), :slight) => @incidents[i].status == :resolved(:caught)
-        (:spoken(_), :slight) => @incidents[i].status == :resolved(:cleared)
-        (:waiting(_) | :spoken(_), :kindness) => @incidents[i].status == :resolved(:taken_back)
-        (:resolved(_), _) => @incidents[i] == was
-      }
-    }
+    if named.has(was.thing) { was_apologized_for(was, @incidents[i]) }
   }
 
   // It never hurts to apologize for slights alone.
