@@ -11,18 +11,37 @@ pub data Day { thing: Thing, menu: [Manner; 2] }
 
 pub data Deal { days: List<Day>, familiar_subjects: List<Subject> }
 
+// There are 28 days, and no scene is played twice.
+pub spec fn Deal.is_full_month(self) -> Bool {
+  @days.size == 28 and every i in 0..@days.size {
+    every j in 0..i { @days[i].thing != @days[j].thing }
+  }
+}
+
 pub fn Deal.new(seed: Int) -> Deal {
+  claim result.is_full_month()
+
   var rng = random.new(seed)
 
   // Shuffle until the first speech comes early, and lives up to the title.
   var order = rng.sample(Thing.all, day_count)
-  while first_outburst(order[..opening_days]) != :spoon { order = rng.sample(Thing.all, day_count) }
+  while first_outburst(order[..opening_days]) != :spoon {
+    invariant order.size == day_count
+    invariant every i in 0..order.size {
+      every j in 0..i { order[i] != order[j] }
+    }
 
-  days = order.map(thing => {
+    order = rng.sample(Thing.all, day_count)
+  }
+
+  var days = List<Day>()
+  for at, thing in order {
+    invariant days.size == at and every i in 0..at { days[i].thing == order[i] }
+
     var menu: [Manner; 2] = [:familiar, :polite]
     rng.shuffle(edit menu)
-    Day { thing, menu }
-  })
+    days.push(Day { thing, menu })
+  }
 
   // With two or three of the five, it never pays to act the same way about everything.
   familiar_count = rng.between(2, 3)
@@ -44,6 +63,8 @@ pub fn Deal.wanted(self, subject: Subject) -> Manner {
 }
 
 pub fn Deal.feeling_about(self, thing: Thing, manner: Manner) -> Feeling {
+  claim (result == :kindness) == ((manner == :familiar) == @familiar_subjects.has(thing.subject))
+
   if manner == @wanted(thing.subject) { :kindness } else { :slight }
 }
 

@@ -22,6 +22,16 @@ pub type Game {
   outburst_trifles: List<Thing> = [],
   pub readonly phase: Phase = :morning,
 }
+  claim @deal.is_full_month() and 0 <= @day < @deal.days.size
+  // Each day so far has left exactly one incident, and today leaves one once its choice is made.
+  claim match @phase {
+    :morning => @ledge.incidents.size == @day
+    :evening | :night => @ledge.incidents.size == @day + 1
+    :over => @day <= @ledge.incidents.size <= @day + 1
+  }
+  claim every i, incident in @ledge.incidents { @deal.days.get(i)?.thing == incident.thing }
+  claim every trifle in @outburst_trifles { @ledge.remembers(trifle) }
+  claim @outburst_trifles.size <= @ledge.incidents.size
   // His wishes last all month, and the ledge is never swapped for one that has forgotten something.
   claim every method {
     @deal == old @deal and only_moves_on(old @ledge.incidents, @ledge.incidents)
@@ -91,6 +101,15 @@ pub fn Game.respond(edit self, command: Command) -> List<Paragraph> {
   // It never hurts to ask, and it costs nothing to look back.
   claim if command is :ask(_) { @ledge.warmth() >= (old @ledge).warmth() }
   claim if command is :diary(_) | :think | :help | :unknown { self == old self }
+
+  // A trifle is only off limits because it set off an outburst.
+  claim if (any i, was in before { fell(was, @ledge.incidents[i]) }) {
+    @outburst_trifles == old @outburst_trifles + [@today().thing]
+  } else {
+    @outburst_trifles == old @outburst_trifles
+  }
+
+  claim never panics
 
   match command {
     :choose(number) => @choose(number)
@@ -167,6 +186,8 @@ fn not_about(trifle: Thing) -> Paragraph {
 
 // What hasn't happened yet is treated like any other unknown word, so it gives nothing away.
 fn Game.remembered(self, named: [Thing]) -> List<Thing> {
+  claim result == named.filter(thing => @ledge.incidents.any(past => past.thing == thing))
+
   named.filter(thing => @ledge.remembers(thing))
 }
 
@@ -191,6 +212,8 @@ fn Game.apologize(edit self, named: [Thing]) -> Reply {
 }
 
 fn Game.hear(edit self, reply: Reply) -> List<Paragraph> {
+  require @phase == :evening
+
   if reply.is_misstep { @phase = :night }
   reply.said + [@prompt()]
 }
@@ -205,6 +228,7 @@ fn Game.read_diary(self, named: [Thing]) -> List<Paragraph> {
 }
 
 fn Game.sleep(edit self) -> List<Paragraph> {
+  if @phase == :over { return [] }
   if @phase == :morning { return [:prose("Make the day's choice first."), @prompt()] }
   if @day + 1 == day_count {
     @phase = :over

@@ -28,6 +28,14 @@ test "a day's choice is only made once" {
   expect game == before
 }
 
+test "a game that's over stays over" {
+  var game = Game.new(6)
+  _ = game.enter("quit")
+  before = game
+  _ = game.enter(each("sleep", "1", "ask taxi", "sorry taxi"))
+  expect game == before and game.phase == :over
+}
+
 test "one of the two choices is a slight, and you can't tell which from his reply" (seed: Int) {
   var first = Game.new(seed), second = Game.new(seed)
   expect first.enter("1") == second.enter("2")

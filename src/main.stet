@@ -16,6 +16,8 @@ fn show(paragraphs: [Paragraph]) {
 }
 
 fn play(seed: Int) {
+  claim never panics
+
   var game = Game.new(seed), input = io.stdin()
   show(game.opening())
   while game.phase != :over {
