@@ -66,6 +66,18 @@ spec fn Game.will_discuss(self, thing: Thing) -> Bool {
   @phase == :evening and not (@outburst_trifles.has(thing) and @deal.days.get(@day)?.thing == thing)
 }
 
+// He goes to bed if you ask about something that hasn't fallen, or take back a kindness.
+spec fn Game.is_misstep(self, command: Command) -> Bool {
+  any past in @ledge.incidents {
+    @will_discuss(past.thing) and match command {
+      :ask(named) => @remembered(named) == [past.thing] and past.status is :waiting(_)
+      :sorry(named) =>
+        named.has(past.thing) and past.feeling == :kindness and past.status is not :resolved(_)
+      else => false
+    }
+  }
+}
+
 pub fn Game.respond(edit self, command: Command) -> List<Paragraph> {
   // Whatever you typed, the reply has a hint of every incident that fell.
   claim every i, was in old @ledge.incidents {
@@ -107,6 +119,17 @@ pub fn Game.respond(edit self, command: Command) -> List<Paragraph> {
     @outburst_trifles == old @outburst_trifles + [@today().thing]
   } else {
     @outburst_trifles == old @outburst_trifles
+  }
+
+  // Only a misstep ends the evening early, and only sleep ends the day.
+  spec goes_to_sleep = command is :blank | :sleep and old @phase is :evening | :night
+  claim @day == if goes_to_sleep and old @day < 27 { old @day + 1 } else { old @day }
+  claim @phase == match command {
+    :quit => Phase.over
+    :choose(1..=2) if old @phase == :morning => :evening
+    _ if goes_to_sleep => if old @day < 27 { :morning } else { :over }
+    _ if (old self).is_misstep(command) => :night
+    else => old @phase
   }
 
   claim never panics
