@@ -3,17 +3,40 @@
 import ./things { Thing }
 import ./words { Word }
 
+// The name comes after an apology, and before any word that sets things aside.
+spec fn apologizes_for(sentence: [Word], thing: Thing) -> Bool {
+  any at, word in sentence {
+    word == :name(thing) and sentence[..at].has(:apology) and not sentence[..at].has(:exception)
+  }
+}
+
+pub spec fn has_apology_for(line: [Word], thing: Thing) -> Bool {
+  any sentence in line.split_where(word => word == :stop) { apologizes_for(sentence, thing) }
+}
+
 pub fn named_by(line: [Word]) -> List<Thing> {
+  claim every thing in result { has_apology_for(line, thing) }
+
   named = line.split_where(word => word == :stop).flat_map(named_by_sentence)
   Thing.all.filter(thing => named.has(thing))
 }
 
 fn named_by_sentence(sentence: [Word]) -> List<Thing> {
+  claim every thing in result { apologizes_for(sentence, thing) }
+
   meant = before_exception(sentence)
   if meant.has(:question_mark) { return [] }
 
-  var named = List<Thing>(), is_listing = false
-  for phrase in meant.split_where(word => word == :pause) {
+  var named = List<Thing>(), is_listing = false, start = 0
+  while start < meant.size {
+    invariant start >= 0
+    invariant if is_listing {
+      any at, word in meant { at < start and word == :apology }
+    }
+
+    invariant every thing in named { apologizes_for(sentence, thing) }
+
+    phrase = first_phrase(meant[start..])
     first_name = phrase.find_where(word => word is :name(_)) else phrase.size
     if opens_apology(phrase[..first_name]) {
       rest = phrase[first_name..]
@@ -26,13 +49,19 @@ fn named_by_sentence(sentence: [Word]) -> List<Thing> {
 
     // A negation may reach past its phrase, as in "I am not, in fact, sorry".
     if not is_listing and phrase.has(:negation) { break }
+    start += phrase.size + 1
   }
 
   named
 }
 
+fn first_phrase(rest: [Word]) -> [Word] { rest[..rest.find(:pause) else rest.size] }
+
 // Leaves out the rest of "sorry for the fern, not the lamp", so that the lamp isn't named.
 fn before_exception(sentence: [Word]) -> [Word] {
+  claim result.size <= sentence.size and result == sentence[..result.size]
+  claim not result.has(:exception)
+
   for at, word in sentence {
     is_refusal = word == :negation and sentence.get(at + 1) is some(next) and can_be_refused(next)
     if is_refusal or word is :exception | :question { return sentence[..at] }
@@ -46,6 +75,8 @@ fn can_be_refused(word: Word) -> Bool { word is :article | :preposition | :apolo
 
 // "I'm so sorry I ate the" does, but "I won't apologize for the" and "you'll be sorry" don't.
 fn opens_apology(start: [Word]) -> Bool {
+  claim if result { start.has(:apology) }
+
   verb = start.find_last_where(word => word == :apology) else return false
   start[..verb].all(word => word is :lead_in | :filler | :apology)
 }
@@ -70,5 +101,7 @@ fn is_list_item(phrase: [Word]) -> Bool {
 }
 
 fn names_in(phrase: [Word]) -> List<Thing> {
+  claim every thing in result { phrase.has(:name(thing)) }
+
   phrase.filter_map(word => if word is :name(thing) { thing } else { none })
 }

@@ -18,6 +18,10 @@ pub type Command =
 const between_words = ascii_set_where(c => not c.is_letter())
 
 pub fn parse(line: Str) -> Command {
+  claim if result is :sorry(named) {
+    every thing in named { apology.has_apology_for(words.read(line), thing) }
+  }
+
   if line.is_blank() { return :blank }
   if line.trim().to_int() is some(number) { return :choose(number) }
 

@@ -39,7 +39,9 @@ table role(spelling: Str) -> Word? {
 }
 
 // The spelling has to be in lower case.
-pub fn classify(spelling: Str) -> Word {
+fn classify(spelling: Str) -> Word {
+  claim every thing: Thing { (result == :name(thing)) == (spelling == thing.name) }
+
   if Thing.from_name(spelling) is some(thing) { return :name(thing) }
   role(spelling) else if spelling.ends_with("ing") { :gerund } else { :other }
 }
