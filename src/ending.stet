@@ -78,6 +78,10 @@ fn tally(ledge: Ledge) -> Tally {
     result.waiting.has(incident) or result.spoken.has(incident) or result.resolved.has(incident)
   }
 
+  claim every incident in result.waiting { incident.status is :waiting(_) }
+  claim every incident in result.spoken { incident.status is :spoken(_) }
+  claim every incident in result.resolved { incident.status is :resolved(_) }
+
   Tally {
     waiting: ledge.incidents.filter(incident => incident.status is :waiting(_)),
     spoken: ledge.incidents.filter(incident => incident.status is :spoken(_)),

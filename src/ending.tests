@@ -1,0 +1,53 @@
+import ./things { Thing }
+
+test "the ending lists what he wanted on each subject" {
+  var familiar_subjects = List<Subject>(), wishes = List<Text>()
+  for (subject, familiar, polite) in [
+    (Subject.belongings, "* treat his things as yours", "* leave his things alone"),
+    (:money, "* stop counting", "* settle up to the cent"),
+    (:ambitions, "* tell him the truth", "* cheer him on"),
+    (:company, "* come in without being asked", "* let him be alone sometimes"),
+    (:chores, "* pitch in", "* trust him with his own jobs"),
+  ] {
+    is_familiar = each(true, false)
+    if is_familiar { familiar_subjects.push(subject) }
+    wishes.push(if is_familiar { familiar } else { polite })
+  }
+
+  expect narrate(Ledge.new(), Deal { days: [], familiar_subjects }).has(:rows(wishes))
+}
+
+// Every incident is a kindness that was thanked, or else one that was taken back.
+fn kindnesses(count: Int, is_thanked: Bool) -> Ledge {
+  things = Thing.all[..count]
+  var ledge = Ledge.new()
+  for thing in things { _ = ledge.add(thing, :kindness) }
+  if not is_thanked { ledge.apologize(things) }
+  for thing in things { _ = ledge.ask(thing) }
+  ledge
+}
+
+test "each ending tells its own story" {
+  (ledge, opening, verdict) = each(
+    (kindnesses(6, false), "Martin's room is empty", "-12. You end as strangers (ending 1"),
+    (kindnesses(6, true), "Martin renews the lease", "12. You end as tenants (ending 2"),
+    (kindnesses(12, true), "Martin signs for another", "24. You end as friends (ending 3"),
+    (kindnesses(18, true), "The lease is on the table", "36. You end as family (ending 4"),
+  )
+  said = narrate(ledge, Deal.new(6))
+  expect said[1] is :prose(text) and text.starts_with(opening)
+  expect said.last() == :prose("Warmth: {verdict} of 4).")
+}
+
+test "the picture has a row for each position, up to the edge" {
+  var ledge = Ledge.new()
+  for thing in [Thing.oboe, :loaf, :novel, :spoon, :shelf, :fern] { _ = ledge.add(thing, :slight) }
+  expect picture(ledge.incidents) == :rows([
+    "| (-novel) (-fern)",
+    "| (-shelf)",
+    "| (-loaf)",
+    "| (-spoon)",
+    "| (-oboe)",
+    "'========== the edge ==========",
+  ])
+}
