@@ -162,6 +162,37 @@ test "the diary shows what you did, and not how he took it or whether it fell" {
   expect Game.new(6).read_diary([]) == [:prose("Nothing has happened yet. Everything is fine.")]
 }
 
+test "the diary says how each incident was resolved" {
+  var game = after_the_spoon()
+  (line, row) = each(
+    ("sorry bicycle", "bicycle      (caught in time)"),
+    ("ask lasagna", "lasagna      (thanked)"),
+    ("sorry lasagna", "lasagna      (taken back)"),
+  )
+  _ = game.enter(line)
+  expect game.enter("diary").contains(row)
+}
+
+test "each day, the diary has the deed that you picked, and his reply hides how he took it" (
+  seed: Int,
+  picks: [Bool; 28],
+) {
+  var game = Game.new(seed)
+  for is_first in picks {
+    :rows(menu) = game.prompt() else panic("the morning has a menu")
+    (number, other_number) = if is_first { (1, 2) } else { (2, 1) }
+    var other = copy game
+    expect game.enter("{number}") == other.enter("{other_number}")
+    expect game.enter("think") == other.enter("think")
+    expect game.ledge.incidents.last()?.feeling != other.ledge.incidents.last()?.feeling
+
+    deed = menu[number - 1].trim_prefix("{number}  ")
+    expect text_of(game.read_diary([])).ends_with(deed)
+    expect text_of(game.read_diary([game.today().thing])).ends_with(deed)
+    _ = game.enter("")
+  }
+}
+
 test "thinking brings back just the hints that are still unexplained" {
   var game = after_the_spoon()
   _ = game.enter("ask taxi")

@@ -32,3 +32,44 @@ test "each line is answered as it's typed" with scenarios {
     expect app.wait_for_exit(1s) == 0
   })
 }
+
+test "an outburst and the apologies after it reach the screen" with scenarios {
+  with_game(() => {
+    typed = "I won’t apologize for the umbrella\nI liked the lasagna. Sorry about the taxi\ndiary\n"
+    printed = run_command("--seed 6", input: "1\n\n".repeat(4) + "1\n" + typed).stdout
+    expect printed.contains("""
+      "It's fine," says Martin. "It's just that the spoon..." Something gives way.
+
+      (tenderly) "You're halfway across a river with a spoon, someone's begging
+      Jolene, and the numbers just keep going up."
+
+      (voice rising) "It's always the last corner of the spoon, isn't it? The
+      crispy bit. Just sitting there in the cold."
+
+      (welling up) "Every spoon has a little wooden beak, if you think about it,
+      and it sees everything."
+
+      "So that's how I feel about the spoon." He looks as confused as you are.
+
+      [ask NAME, sorry NAME, or Enter to sleep]
+
+
+      "Sorry for what, exactly?" Martin waits. Nothing has been cleared.
+
+      [ask NAME, sorry NAME, or Enter to sleep]
+
+
+      "You're sorry about the taxi? Oh. I'd thought that was a nice thing you did
+      on purpose." You watch him take it down from wherever he'd been keeping it.
+
+      [Martin has gone to bed early. Press Enter to sleep.]
+
+
+         1  taxi         (taken back)
+         2  lasagna      You eat it standing up.
+         3  umbrella     You leave it, and get soaked.
+         4  bicycle      You run.
+         5  spoon        You use it.
+      """)
+  })
+}

@@ -41,3 +41,30 @@ test "only a slight that hangs on the edge shows through a denial" {
 
 expect naming("A THING is a\nTHING. That THING!", "oboe") == "An oboe is an oboe. That oboe!"
 expect naming("A THING is a THING.", "bus") == "A bus is a bus."
+
+test "every hint names the trifle, in a tone that shows how he felt" {
+  (feeling, tones) = each(
+    (ledge.Feeling.slight, "(bitterly) (coldly) (jaw tight) (voice rising) (glaring)"),
+    (ledge.Feeling.kindness, "(softly) (welling up) (almost smiling) (tenderly)"),
+  )
+  for thing in Thing.all {
+    :prose(text) = hint(Incident { thing, feeling }, :oboe) else panic("a hint is prose")
+    expect tones.contains("{text.cut(')').0})")
+    expect text.contains("oboe") and not text.contains("THING")
+    expect not text.contains(" a oboe") and not text.contains("A oboe")
+  }
+}
+
+test "a slight on the edge shows its own subject" {
+  (subject, sign) = each(
+    (Subject.belongings, "his own possessions"),
+    (Subject.money, "the change jar"),
+    (Subject.ambitions, "misunderstood in his lifetime"),
+    (Subject.company, "how far open his door is"),
+    (Subject.chores, "wiping a counter"),
+  )
+  var ledge = Ledge.new()
+  things = Thing.all.filter(thing => thing.subject == subject)
+  for thing in things[..3] { _ = ledge.add(thing, :slight) }
+  expect denial(ledge, 0) is :prose(text) and text.contains(sign)
+}
