@@ -2,7 +2,7 @@ expect parse(" 2 ") == :choose(2)
 expect parse(" \t") == :blank
 expect parse("Go to bed.") == :sleep
 expect parse("HELP!") == :help
-expect parse("quit") == :quit
+expect parse(each("quit", "exit")) == :quit
 expect parse("quit sulking") == :unknown
 expect parse("99999999999999999999999") == :unknown
 
@@ -63,6 +63,8 @@ const mentions: List<Text> = [
   "my thanks for the lasagna",
   "the lasagna was great",
   "the lasagna's fine",
+  "great lasagna",
+  "your lasagna really amazing",
   "you should apologize for the lasagna",
 ]
 
@@ -116,6 +118,9 @@ test "nor does a question, or an apology for everything else" {
     "are you sorry about the taxi",
     "Sorry. The taxi was fine.",
     "sorry, I liked the taxi",
+    "sorry for the noise not the taxi",
+    "sorry for the noise not taxi",
+    "sorry for the noise not for the taxi",
     "sorry for everything apart from the taxi",
     "sorry for everything other than the taxi",
   )

@@ -44,6 +44,12 @@ pub fn entry(deal: Deal, incident: Incident, day: Int) -> Paragraph {
 
 // The lines from his speeches that you haven't got to the bottom of.
 pub fn loose_ends(ledge: Ledge) -> List<Paragraph> {
+  claim every incident in ledge.incidents {
+    if incident.status is :spoken(trifle) { result.has(speech.hint(incident, trifle)) }
+  }
+
+  claim result.size == 1 + ledge.incidents.count(incident => incident.status is :spoken(_))
+
   var said: List<Paragraph> = [:prose("You keep coming back to what he said:")]
   for incident in ledge.incidents {
     if incident.status is :spoken(trifle) { said.push(speech.hint(incident, trifle)) }

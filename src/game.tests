@@ -130,6 +130,7 @@ test "an apology clears what it names, and not the rest of the outburst" {
   var game = after_the_spoon()
   reply = game.enter("sorry about the taxi, the bicycle and the spoon")
   expect reply.contains("The taxi. Yes.") and reply.contains("The bicycle? I hadn't")
+  expect reply.contains("It isn't about the spoon.")
   expect game.ledge.incidents.map(incident => incident.status)
     == [:resolved(:cleared), :spoken(:spoon), :spoken(:spoon), :resolved(:caught), :waiting(0)]
 }
