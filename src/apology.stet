@@ -29,7 +29,6 @@ fn named_by_sentence(sentence: [Word]) -> List<Thing> {
 
   var named = List<Thing>(), is_listing = false, start = 0
   while start < meant.size {
-    invariant start >= 0
     invariant if is_listing {
       any at, word in meant { at < start and word == :apology }
     }
