@@ -4,6 +4,9 @@
 - **How do asking and apologizing differ?** The spec lets both clear an incident. Here a question
   names one incident, and only works once that has fallen. An apology can name many, and also
   reaches a slight that's still waiting.
+- **What does an apology "actually name"?** Here it's the list after the "sorry", as set out below.
+  That goes by word order and not by meaning, so "about the taxi, I'm sorry" names nothing, and
+  "sorry about the taxi, the lasagna and the rug were great" names the lasagna as well as the taxi.
 - **How many is "several"?** Here it's three or more. One or two just hang on the edge, so
   nothing ever falls without a speech.
 - **What is "equally delayed"?** Here the gratitude is as late as the anger: it comes when you ask,
@@ -16,6 +19,7 @@
 4. My apology clears only what I named.
 5. A choice only pushes older incidents on related subjects, and they only fall several at once.
 6. Asking about something that fell always clears it or gets me thanked, and asking never hurts me.
+7. Only my questions and apologies resolve anything. Looking back or sleeping never does.
 
 ## Other rules that a player would notice
 - There are five subjects, in a ring: belongings, money, ambitions, company and chores. A choice

@@ -29,18 +29,37 @@ up. His wishes are dealt afresh for each game.
 You can talk once the day's choice is made. He goes to bed if you ask about something that hasn't
 fallen, or apologize for something that he liked. That apology also spoils the kindness.
 
+Put the names after the "sorry", in the same sentence. He answers for each incident that he heard
+you name, so if he missed one, say it again more plainly.
+
 ## What's proved
 
 - Every incident is waiting, spoken or resolved. None is forgotten, remembered twice or falls twice,
   and what's resolved stays resolved.
-- A choice only moves incidents on related subjects, and they fall three or more at a time.
-- The reply to any command has the hint for each incident that fell. The hints' wording and their
-  printing are only tested.
-- An apology changes no incident that it doesn't name. Finding the names in what you typed is only
-  tested.
-- Once Martin hears a question about something that fell, it's cleared or thanked, and no question
-  lowers your score. Whether he's listening is only tested.
+- A month has 28 different scenes. Each day's choice leaves one incident, which is a kindness just
+  if it's what Martin wants, and his wishes never change.
+- A choice pushes its own subject two steps and its neighbors one, and resolves nothing. All that it
+  pushes to the edge falls if that makes three or more, and otherwise nothing does.
+- The reply to any command has the hint for each incident that fell, and `think` collects the hint
+  for each that's still unexplained. The hints' wording and their printing are only tested.
+- An apology changes no incident that it doesn't name. If he's listening, it clears, catches or
+  takes back each unresolved one that it does.
+- A typed apology only names things that come after a "sorry" in the same sentence, and before any
+  "but". That proof starts once the line is split into words and each is given its role. Doing that
+  is only tested, and so is which of those things count: that a list is taken in full, and that a
+  refusal or a passing mention isn't.
+- If he's listening, a question about one thing that fell clears it or gets you thanked. Only thanks
+  reach other incidents: just the waiting kindnesses on related subjects, which the flood's list has
+  once each. No question lowers your score. Putting his answers into words is only tested.
+- He listens from the day's choice until you sleep, quit or make a misstep, about anything but the
+  trifle of that evening's outburst.
+- No other command changes the ledge, and `diary`, `think` and `help` change nothing at all.
+- Warmth adds up each incident once, at the values in NOTES.md. The ending sorts each incident into
+  the one list for its status. Printing those is only tested.
+- Nothing that you type crashes the game, short of running out of memory or a fault in the runtime's
+  input and output.
 
-Also only tested: which subjects are related and how far things are pushed, the deal, the diary, the
-endings and their balance, and that a month runs to its end without a crash. That the same scene is
-never played twice is tested, and checked at run time.
+Also only tested: the rest of the deal (that it finishes, the early outburst about the spoon, the
+two or three familiar subjects, and that each menu has both choices), that the menu and the diary
+show the deed that you picked, that his reply hides how he took it, the signs of a slight on the
+edge, and the endings with their wishes and balance.
