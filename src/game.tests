@@ -148,6 +148,19 @@ test "a refusal to apologize changes nothing" {
   expect game == after_the_spoon()
 }
 
+test "wondering about an apology, or demanding one, doesn't spoil a kindness" {
+  var game = after_the_spoon()
+  line = each(
+    "Should I apologize for the lasagna, or ask about it?",
+    "Sorry for the lasagna!?",
+    "should I apologize for the lasagna",
+    "Martin should apologize for the lasagna",
+    "I would apologize for the lasagna, but I'm not sorry",
+  )
+  expect game.enter(line).contains("Nothing has been cleared.")
+  expect game == after_the_spoon()
+}
+
 test "the diary shows what you did, and not how he took it or whether it fell" {
   var game = after_the_spoon()
   _ = game.enter("ask taxi")
