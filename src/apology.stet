@@ -3,9 +3,10 @@
 import ./things { Thing }
 import ./words { Word }
 
-// The name comes after an apology, and before any word that sets things aside.
+// The name comes after an apology, and before any word that sets things aside. The sentence has no
+// question mark, unless it also asks to talk.
 spec fn apologizes_for(sentence: [Word], thing: Thing) -> Bool {
-  any at, word in sentence {
+  (sentence.has(:question) or not sentence.has(:question_mark)) and any at, word in sentence {
     word == :name(thing) and sentence[..at].has(:apology) and not sentence[..at].has(:exception)
   }
 }

@@ -126,3 +126,44 @@ test "nor does a question, or an apology for everything else" {
   )
   expect parse(line) == :sorry([])
 }
+
+const verbs: List<Text> = [
+  "apologize", "apologise", "say sorry", "say I'm sorry", "really apologize",
+]
+
+const helpers: List<Text> = ["do", "will", "must", "should"]
+
+fn expect_named(line: Str, named: [Thing]) {
+  expect (line, parse(line)) == (line, Command.sorry(named))
+}
+
+test "the same words are an apology only if you say them of yourself, as a statement" {
+  for preface in ["", "so ", "Martin ", "Martin, ", "I liked the rug. ", "I liked the rug and "] {
+    for helper in helpers {
+      for verb in verbs {
+        expect_named("{preface}I {helper} {verb} for the taxi", [:taxi])
+        for other in [
+          "{helper} I",
+          "{helper} I have to",
+          "sorry {helper} I",
+          "I would",
+          "I'd",
+          "Martin {helper}",
+          "I {helper} want Martin to",
+          "you {helper} come here and",
+          "Martin,",
+        ] {
+          expect_named("{preface}{other} {verb} for the taxi", [])
+        }
+      }
+    }
+  }
+}
+
+test "a question mark undoes an apology, whatever comes between them" {
+  for between in ["", " but not the lamp", ", except the lamp", ", or ask about it", " or talk"] {
+    line = "{each("Sorry", "Apologize", "I'm sorry")} for the taxi{between}"
+    expect_named(line, [:taxi])
+    for mark in ["?", " ?", "??", "?!", "!?", "...?", "…?"] { expect_named(line + mark, []) }
+  }
+}
