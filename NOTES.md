@@ -38,8 +38,9 @@
   Another "sorry" starts another list. In doubt it names less, since trying again is free.
 - A sentence stops naming things at a word such as "but", "except", "than", "ask" or "talk", or at a
   refusal such as "not my umbrella" or "not sorry".
-- A refusal ("I won't apologize"), a question ("Should I apologize?") and a demand ("you should
-  apologize") name nothing.
+- A refusal ("I won't apologize"), a question ("should I apologize", with or without its mark), a
+  demand ("Martin should apologize") and a maybe ("I would apologize") name nothing. With no "I",
+  "apologize" and "say sorry" only count at the start of a sentence.
 - Warmth is the score. A kindness is worth 1, or 2 if thanked, or -2 if taken back. A slight is
   worth -1 while waiting, -2 once spoken, 0 if cleared, and 1 if caught before it fell.
 - You end as strangers below 0, tenants below 15, friends below 35, and otherwise as family.

@@ -25,9 +25,9 @@ pub fn named_by(line: [Word]) -> List<Thing> {
 fn named_by_sentence(sentence: [Word]) -> List<Thing> {
   claim every thing in result { apologizes_for(sentence, thing) }
 
-  meant = before_exception(sentence)
-  if meant.has(:question_mark) { return [] }
+  if sentence.has(:question_mark) and not ends_by_asking_to_talk(sentence) { return [] }
 
+  meant = before_exception(sentence)
   var named = List<Thing>(), is_listing = false, start = 0
   while start < meant.size {
     invariant if is_listing {
@@ -38,7 +38,7 @@ fn named_by_sentence(sentence: [Word]) -> List<Thing> {
 
     phrase = first_phrase(meant[start..])
     first_name = phrase.find_where(word => word is :name(_)) else phrase.size
-    if opens_apology(phrase[..first_name]) {
+    if opens_apology(phrase[..first_name], starts_sentence: start == 0) {
       rest = phrase[first_name..]
       is_listing = is_list_item(rest) or rest is [_, :other]  // as in "the taxi fare"
       named += names_in(if is_listing { rest } else { rest.first_items(1) })
@@ -57,6 +57,15 @@ fn named_by_sentence(sentence: [Word]) -> List<Thing> {
 
 fn first_phrase(rest: [Word]) -> [Word] { rest[..rest.find(:pause) else rest.size] }
 
+// In "sorry for the fern, can we talk about the lamp?", the question mark isn't the apology's.
+fn ends_by_asking_to_talk(sentence: [Word]) -> Bool {
+  claim if result { sentence.has(:question) }
+
+  pause = sentence.find_last_where(word => word == :pause) else return false
+  last = sentence[pause + 1..]
+  last.first() is some(:auxiliary | :modal) and last.has(:question)
+}
+
 // Leaves out the rest of "sorry for the fern, not the lamp", so that the lamp isn't named.
 fn before_exception(sentence: [Word]) -> [Word] {
   claim result.size <= sentence.size and result == sentence[..result.size]
@@ -74,11 +83,33 @@ fn before_exception(sentence: [Word]) -> [Word] {
 fn can_be_refused(word: Word) -> Bool { word is :article | :preposition | :apology | :name(_) }
 
 // "I'm so sorry I ate the" does, but "I won't apologize for the" and "you'll be sorry" don't.
-fn opens_apology(start: [Word]) -> Bool {
+fn opens_apology(start: [Word], starts_sentence: Bool) -> Bool {
   claim if result { start.has(:apology) }
 
   verb = start.find_last_where(word => word == :apology) else return false
-  start[..verb].all(word => word is :lead_in | :filler | :apology)
+  leads_to_apology(start[..verb].filter(word => word != :filler), starts_sentence)
+}
+
+// "I'd like to say" does, but "should I say", "I'd say" and "Martin should say" don't.
+fn leads_to_apology(lead: [Word], starts_sentence: Bool) -> Bool {
+  // A bare "apologize" is a command to the game. After other words, it may be a demand on Martin.
+  is_command = starts_sentence and not lead.has(:listener)
+  var has_speaker = false
+  for at, word in lead {
+    fits = match word {
+      :speaker | :apology => true
+      :listener => at == 0
+      :auxiliary => has_speaker
+      :modal => has_speaker and lead.get(at + 1) == :wish
+      :wish | :lead_in => has_speaker or is_command
+      else => false
+    }
+
+    if not fits { return false }
+    has_speaker = word == :speaker or (has_speaker and word != :apology)
+  }
+
+  true
 }
 
 // "Your green sweater" and "for not watering the fern" are, but "I liked the lasagna" isn't.
@@ -87,7 +118,7 @@ fn is_list_item(phrase: [Word]) -> Bool {
     previous = phrase.get(at - 1)
     next = phrase.get(at + 1)
     fits = match word {
-      :name(_) | :article | :preposition | :apology | :filler => true
+      :name(_) | :article | :preposition | :apology | :filler | :listener => true
       :negation => next == :gerund
       :gerund => next is some(:article | :name(_))
       :other => previous == :article and next is some(:name(_))

@@ -31,6 +31,8 @@ test "an apology can be put in many ways" {
     "Sorry, Martin, about the taxi, and the fern too!",
     "I’m so very sorry about the taxi as well as the fern",
     "I'd like to apologise for the taxi fare and your poor fern",
+    "Martin, let me apologize for the taxi and the fern",
+    "just wanted to say sorry to Martin for the taxi and the fern",
     "sorry I didn't water the fern, and also for the taxi",
     "sorry for splitting the taxi and not watering the fern",
     "Sorry about the taxi. I liked the lasagna. Sorry about the fern.",
@@ -148,6 +150,7 @@ test "the same words are an apology only if you say them of yourself, as a state
           "sorry {helper} I",
           "I would",
           "I'd",
+          "I may want to",
           "Martin {helper}",
           "I {helper} want Martin to",
           "you {helper} come here and",

@@ -7,7 +7,12 @@ pub type Word =
   | question
   | negation
   | exception  // sets aside what follows it
-  | lead_in    // can lead up to an apology, as in "I'd like to say"
+  | speaker
+  | listener
+  | auxiliary  // makes a statement after the speaker, and a question before
+  | modal      // the same, but only of what might be
+  | wish       // makes a modal a statement, as in "I'd like"
+  | lead_in    // can lead up to an apology, as in "just to say"
   | filler     // can go anywhere in one, without changing what it means
   | article
   | preposition
@@ -18,20 +23,24 @@ pub type Word =
   | stop  // ends a sentence
 
 table role(spelling: Str) -> Word? {
-  "sorry" or "apologize" or "apologise"   => :apology
+  "sorry"                                 => :apology
   "ask" or "talk"                         => :question
   "not" or "no" or "never" or "neither" or "nor" or "cannot" or "refuse" => :negation
   "wont" or "dont" or "cant" or "nothing" => :negation
   "but" or "except" or "excepting" or "excluding" or "besides" => :exception
   "apart" or "aside" or "than" or "instead" or "unlike" or "ignoring" => :exception
   "though" or "although" or "barring" or "notwithstanding" => :exception
-  "i" or "m" or "im" or "am" or "d" or "ll" or "do" or "will" or "would" => :lead_in
-  "like" or "want" or "wanted" or "need" or "have" or "must" or "should" => :lead_in
-  "let" or "me" or "to" or "say" or "just" or "please" => :lead_in
+  "i" or "im"                             => :speaker
+  "martin"                                => :listener
+  "am" or "m" or "do" or "will" or "ll"   => :auxiliary
+  "need" or "have" or "must" or "should"  => :auxiliary
+  "would" or "d" or "can" or "could" or "may" or "shall" => :modal
+  "like"                                  => :wish
+  "want" or "wanted" or "to" or "say" or "just" or "please" => :lead_in
   "so" or "very" or "really" or "truly" or "terribly" or "awfully" => :filler
   "deeply" or "sincerely" or "honestly" or "especially" or "again" => :filler
   "oh" or "ok" or "okay" or "hey" or "look" or "also" or "too" => :filler
-  "as" or "well" or "martin"              => :filler
+  "as" or "well"                          => :filler
   "the" or "a" or "an" or "your" or "my" or "our" or "his" or "that" => :article
   "for" or "about"                        => :preposition
   "and" or "plus"                         => :pause
@@ -46,9 +55,20 @@ fn classify(spelling: Str) -> Word {
   role(spelling) else if spelling.ends_with("ing") { :gerund } else { :other }
 }
 
+// Other ways to say what the roles cover. They're replaced in this order.
+const rewordings: List<(Text, Text)> = [
+  ("’", "'"),
+  ("n't", " not"),
+  ("apologize", "say sorry"),
+  ("apologise", "say sorry"),
+  ("let me", "i will"),
+]
+
 pub fn read(line: Str) -> List<Word> {
   // The last space ends the last word.
-  text = line.lower_ascii().replace("’", "'").replace("n't", " not") + " "
+  var text = line.lower_ascii() + " "
+  for (wording, plain) in rewordings { text = text.replace(wording, plain) }
+
   var words = List<Word>(), spelling = ""
   for c in text.chars {
     if c is 'a'..='z' {
@@ -61,7 +81,11 @@ pub fn read(line: Str) -> List<Word> {
     match c {
       ' ' | '\t' | '\'' | '"' | '0'..='9' => {}
       '.' | '!' | ';' | '…' => words.push(:stop)
-      '?' => words.extend([:question_mark, :stop])
+      '?' => {
+        // In "taxi!?" and "taxi...?", the sentence runs on to the question mark.
+        while words.last() == :stop { _ = words.pop() }
+        words.extend([:question_mark, :stop])
+      }
       else => words.push(:pause)
     }
   }
@@ -72,7 +96,7 @@ pub fn read(line: Str) -> List<Word> {
 expect read("Sorry, TAXI? Taxis!")
   == [:apology, :pause, :name(:taxi), :question_mark, :stop, :other, :stop]
 
-expect read(each("I won't", "I won’t")) == [:lead_in, :other, :negation]
+expect read(each("I won't", "I won’t")) == [:speaker, :other, :negation]
 
 // A scene called "well" would turn a courtesy into a name.
 expect Thing.all.all(thing => role(thing.name) is none)
