@@ -161,6 +161,19 @@ test "wondering about an apology, or demanding one, doesn't spoil a kindness" {
   expect game == after_the_spoon()
 }
 
+test "praise that follows an apology doesn't spoil a kindness" {
+  var game = after_the_spoon(), plain = after_the_spoon()
+  praise = each(
+    "the lasagna and the rug were great",
+    "as for the lasagna, I loved it",
+    "the lasagna, though, was great",
+    "amazing lasagna",
+    "loving the lasagna",
+  )
+  expect game.enter("sorry about the taxi, {praise}") == plain.enter("sorry taxi")
+  expect game == plain
+}
+
 test "the diary shows what you did, and not how he took it or whether it fell" {
   var game = after_the_spoon()
   _ = game.enter("ask taxi")
