@@ -170,3 +170,48 @@ test "a question mark undoes an apology, whatever comes between them" {
     for mark in ["?", " ?", "??", "?!", "!?", "...?", "…?"] { expect_named(line + mark, []) }
   }
 }
+
+// Each of these starts like an item of a list, and turns out to be something else.
+fn false_starts() -> List<Text> {
+  var remarks = List<Text>()
+  for subject in ["the lasagna", "your lovely lasagna", "the lasagna, the lamp", "lasagna"] {
+    for rest in [
+      " and the rug were great",
+      ", and dinner, were great",
+      ", by the way, I loved",
+      ", though, I loved",
+      ", not so much",
+      ", not sorry",
+      " aside",
+      " notwithstanding",
+    ] {
+      remarks.extend([subject + rest, "as for {subject}{rest}"])
+    }
+  }
+
+  for opening in ["amazing", "a great", "loving the", "not counting the", "leaving out the"] {
+    remarks.push("{opening} lasagna")
+  }
+
+  remarks
+}
+
+test "a finished list is taken in full, and no remark after it adds to it" {
+  (list, named): (Str, List<Thing>) = each(
+    ("for the taxi", [:taxi]),
+    ("Martin, about the taxi", [:taxi]),
+    ("for the taxi and the fern", [:taxi, :fern]),
+    ("for the taxi & your poor fern", [:taxi, :fern]),
+    ("for the taxi, breaking the vase and not watering the fern", [:taxi, :vase, :fern]),
+  )
+  expect_named("sorry {list}", named)
+  for joint in [", ", ", and ", " - ", " (", ". "] {
+    for remark in false_starts() + mentions + exceptions + refusals {
+      expect_named("sorry {list}{joint}{remark}", named)
+    }
+  }
+}
+
+test "nor does a remark that runs straight on from an apology" {
+  for remark in false_starts() { expect_named("sorry for the taxi {remark}", [:taxi]) }
+}
