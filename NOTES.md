@@ -5,8 +5,7 @@
   names one incident, and only works once that has fallen. An apology can name many, and also
   reaches a slight that's still waiting.
 - **What does an apology "actually name"?** Here it's the list after the "sorry", as set out below.
-  That goes by word order and not by meaning, so "about the taxi, I'm sorry" names nothing, and
-  "sorry about the taxi, the lasagna and the rug were great" names the lasagna as well as the taxi.
+  That goes by word order and not by meaning, so "about the taxi, I'm sorry" names nothing.
 - **How many is "several"?** Here it's three or more. One or two just hang on the edge, so
   nothing ever falls without a speech.
 - **What is "equally delayed"?** Here the gratitude is as late as the anger: it comes when you ask,
@@ -36,6 +35,9 @@
 - An apology names the first thing after its "sorry" or "apologize", and those listed with it. The
   list ends with the sentence, or at other talk, as in "sorry about the taxi, I liked the lasagna".
   Another "sorry" starts another list. In doubt it names less, since trying again is free.
+- Names after the first only count if their list is finished: by "and the fern", or by the end of
+  the sentence. So "sorry taxi, fern, I was wrong" names just the taxi. An item that could be praise,
+  such as "loving the lasagna" or "a great rug", needs that "and", or a "for" of its own.
 - A sentence stops naming things at a word such as "but", "except", "than", "ask" or "talk", or at a
   refusal such as "not my umbrella" or "not sorry".
 - A refusal ("I won't apologize"), a question ("should I apologize", with or without its mark), a

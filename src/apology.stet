@@ -28,40 +28,82 @@ fn named_by_sentence(sentence: [Word]) -> List<Thing> {
   if sentence.has(:question_mark) and not ends_by_asking_to_talk(sentence) { return [] }
 
   meant = before_exception(sentence)
-  var named = List<Thing>(), is_listing = false, start = 0
+
+  // Names are unsure until their list is finished, since they may turn out to start a remark, as in
+  // "sorry about the taxi, the lasagna and the rug were great".
+  var named = List<Thing>(), unsure = List<Thing>()
+  var is_listing = false, may_be_praise = false, start = 0
   while start < meant.size {
     invariant if is_listing {
       any at, word in meant { at < start and word == :apology }
     }
 
     invariant every thing in named { apologizes_for(sentence, thing) }
+    invariant every thing in unsure { apologizes_for(sentence, thing) }
 
     phrase = first_phrase(meant[start..])
-    first_name = phrase.find_where(word => word is :name(_)) else phrase.size
+    end = start + phrase.size
+    first_name = phrase.find_where(is_name) else phrase.size
     if opens_apology(phrase[..first_name], starts_sentence: start == 0) {
       rest = phrase[first_name..]
       is_listing = is_list_item(rest) or rest is [_, :other]  // as in "the taxi fare"
-      named += names_in(if is_listing { rest } else { rest.first_items(1) })
+      named += names_in(rest.first_items(1))
+      if rest.count(is_name) > 1 {
+        unsure += names_in(rest)
+        may_be_praise = may_be_praise or could_praise(rest)
+      }
     } else {
       is_listing = is_listing and is_list_item(phrase)
-      if is_listing { named += names_in(phrase) }
+      if is_listing and phrase.any(is_name) {
+        // The first name needn't be in the apology's phrase, as in "sorry, Martin, about the taxi".
+        is_first = named.is_empty() and unsure.is_empty() and has_own_preposition(phrase)
+        is_last = finishes_list(meant[..start], meant[end..], has_commas: not unsure.is_empty())
+        unsure += names_in(phrase)
+        may_be_praise = may_be_praise or could_praise(phrase)
+        if is_first or is_last { named += replace(edit unsure, []) }
+      }
     }
+
+    if not is_listing { unsure.clear() }
+    if unsure.is_empty() { may_be_praise = false }
 
     // A negation may reach past its phrase, as in "I am not, in fact, sorry".
     if not is_listing and phrase.has(:negation) { break }
-    start += phrase.size + 1
+    start = end + 1
   }
 
-  named
+  // The end of the sentence finishes a list too.
+  if meant.size == sentence.size and not may_be_praise { named + unsure } else { named }
 }
 
-fn first_phrase(rest: [Word]) -> [Word] { rest[..rest.find(:pause) else rest.size] }
+fn is_name(word: Word) -> Bool { word is :name(_) }
+
+fn ends_phrase(word: Word) -> Bool { word is :pause | :conjunction }
+
+fn first_phrase(rest: [Word]) -> [Word] { rest[..rest.find_where(ends_phrase) else rest.size] }
+
+// The item between these words finishes its list if it follows the last "and". But ", and" may
+// start a new remark, unless the list already has commas.
+fn finishes_list(before: [Word], after: [Word], has_commas: Bool) -> Bool {
+  before.last() == :conjunction
+    and after.first() != :conjunction
+    and (has_commas or before.get(before.size - 2) != :pause)
+}
+
+fn has_own_preposition(item: [Word]) -> Bool {
+  item.first_where(word => word != :filler) == :preposition
+}
+
+// "Loving the lasagna" and "a great rug" could, but "the rug" and "for eating the lasagna" can't.
+fn could_praise(item: [Word]) -> Bool {
+  item.any(word => word is :gerund | :other) and not has_own_preposition(item)
+}
 
 // In "sorry for the fern, can we talk about the lamp?", the question mark isn't the apology's.
 fn ends_by_asking_to_talk(sentence: [Word]) -> Bool {
   claim if result { sentence.has(:question) }
 
-  pause = sentence.find_last_where(word => word == :pause) else return false
+  pause = sentence.find_last_where(ends_phrase) else return false
   last = sentence[pause + 1..]
   last.first() is some(:auxiliary | :modal) and last.has(:question)
 }

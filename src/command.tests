@@ -33,6 +33,11 @@ test "an apology can be put in many ways" {
     "I'd like to apologise for the taxi fare and your poor fern",
     "Martin, let me apologize for the taxi and the fern",
     "just wanted to say sorry to Martin for the taxi and the fern",
+    "sorry taxi, fern",
+    "sorry for the taxi, and for not watering the fern",
+    "sorry about the taxi as well as the fern, I was thoughtless",
+    "sorry for the taxi and the fern but not the lamp",
+    "sorry for the taxi and the fern, and as for the lamp, I loved it",
     "sorry I didn't water the fern, and also for the taxi",
     "sorry for splitting the taxi and not watering the fern",
     "Sorry about the taxi. I liked the lasagna. Sorry about the fern.",
@@ -202,6 +207,7 @@ test "a finished list is taken in full, and no remark after it adds to it" {
     ("Martin, about the taxi", [:taxi]),
     ("for the taxi and the fern", [:taxi, :fern]),
     ("for the taxi & your poor fern", [:taxi, :fern]),
+    ("for the taxi, the vase, and the fern", [:taxi, :vase, :fern]),
     ("for the taxi, breaking the vase and not watering the fern", [:taxi, :vase, :fern]),
   )
   expect_named("sorry {list}", named)
@@ -214,4 +220,5 @@ test "a finished list is taken in full, and no remark after it adds to it" {
 
 test "nor does a remark that runs straight on from an apology" {
   for remark in false_starts() { expect_named("sorry for the taxi {remark}", [:taxi]) }
+  expect_named("sorry for the taxi and as for the lasagna, I loved it", [:taxi])
 }

@@ -18,7 +18,8 @@ pub type Word =
   | preposition
   | gerund  // ends in -ing
   | other
-  | pause  // ends a phrase
+  | pause        // ends a phrase
+  | conjunction  // so does this
   | question_mark
   | stop  // ends a sentence
 
@@ -43,7 +44,7 @@ table role(spelling: Str) -> Word? {
   "as" or "well"                          => :filler
   "the" or "a" or "an" or "your" or "my" or "our" or "his" or "that" => :article
   "for" or "about"                        => :preposition
-  "and" or "plus"                         => :pause
+  "and" or "plus"                         => :conjunction
   else                                    => none
 }
 
@@ -62,6 +63,8 @@ const rewordings: List<(Text, Text)> = [
   ("apologize", "say sorry"),
   ("apologise", "say sorry"),
   ("let me", "i will"),
+  (" as well as ", " and "),
+  (" as for ", " but "),
 ]
 
 pub fn read(line: Str) -> List<Word> {
@@ -86,6 +89,7 @@ pub fn read(line: Str) -> List<Word> {
         while words.last() == :stop { _ = words.pop() }
         words.extend([:question_mark, :stop])
       }
+      '&' => words.push(:conjunction)
       else => words.push(:pause)
     }
   }
