@@ -174,6 +174,13 @@ test "praise that follows an apology doesn't spoil a kindness" {
   expect game == plain
 }
 
+test "a kindness that's set aside isn't spoiled, even if nothing else is named" {
+  var game = after_the_spoon()
+  expect game.enter("sorry for the cab not really the lasagna")
+    .contains("Nothing has been cleared.")
+  expect game == after_the_spoon()
+}
+
 test "the diary shows what you did, and not how he took it or whether it fell" {
   var game = after_the_spoon()
   _ = game.enter("ask taxi")
