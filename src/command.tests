@@ -222,3 +222,21 @@ test "nor does a remark that runs straight on from an apology" {
   for remark in false_starts() { expect_named("sorry for the taxi {remark}", [:taxi]) }
   expect_named("sorry for the taxi and as for the lasagna, I loved it", [:taxi])
 }
+
+test "a \"not\" after the \"sorry\" sets a thing aside, unless it's what you failed to do" {
+  negation = each("not", "never")
+  for failure in ["I {negation} once watered", "for {negation} watering", "{negation} to water"] {
+    expect_named("sorry {failure} the fern", [:fern])
+  }
+
+  for object in ["for the noise", "for everything", "about being late", "for the taxi"] {
+    for softener in ["", "really", "even", "so much", "including", "at all for"] {
+      expect_named(
+        "sorry {object} {negation} {softener} the fern",
+        if object == "for the taxi" { [:taxi] } else { [] },
+      )
+    }
+  }
+
+  expect_named("sorry for nothing least of all the fern", [])
+}
