@@ -39,7 +39,7 @@
   the sentence. So "sorry taxi, fern, I was wrong" names just the taxi. An item that could be praise,
   such as "loving the lasagna" or "a great rug", needs that "and", or a "for" of its own.
 - A sentence stops naming things at a word such as "but", "except", "than", "ask" or "talk", or at a
-  refusal such as "not my umbrella" or "not sorry".
+  refusal such as "not my umbrella", "not really the taxi" or "not sorry".
 - A refusal ("I won't apologize"), a question ("should I apologize", with or without its mark), a
   demand ("Martin should apologize") and a maybe ("I would apologize") name nothing. With no "I",
   "apologize" and "say sorry" only count at the start of a sentence.

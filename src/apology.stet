@@ -128,8 +128,18 @@ fn can_be_refused(word: Word) -> Bool { word is :article | :preposition | :apolo
 fn opens_apology(start: [Word], starts_sentence: Bool) -> Bool {
   claim if result { start.has(:apology) }
 
-  verb = start.find_last_where(word => word == :apology) else return false
-  leads_to_apology(start[..verb].filter(word => word != :filler), starts_sentence)
+  said = start.filter(word => word != :filler)
+  verb = said.find_last_where(word => word == :apology) else return false
+  leads_to_apology(said[..verb], starts_sentence) and not sets_aside(said[verb..])
+}
+
+// "Sorry for the noise not really the" does. But in "sorry I didn't water the", "sorry for not
+// watering the" and "sorry not to water the", the "not" is what the apology is for.
+fn sets_aside(apology: [Word]) -> Bool {
+  at = apology.find(:negation) else return false
+  if apology[..at].has(:speaker) { return false }
+  (apology.get(at - 1), apology.get(at + 1)) is not (some(:preposition), some(:gerund))
+    | (some(:apology), some(:lead_in))
 }
 
 // "I'd like to say" does, but "should I say", "I'd say" and "Martin should say" don't.

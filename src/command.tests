@@ -225,7 +225,12 @@ test "nor does a remark that runs straight on from an apology" {
 
 test "a \"not\" after the \"sorry\" sets a thing aside, unless it's what you failed to do" {
   negation = each("not", "never")
-  for failure in ["I {negation} once watered", "for {negation} watering", "{negation} to water"] {
+  for failure in [
+    "I {negation} once watered",
+    "for {negation} watering",
+    "for {negation} really watering",
+    "{negation} to water",
+  ] {
     expect_named("sorry {failure} the fern", [:fern])
   }
 
