@@ -181,6 +181,15 @@ test "a kindness that's set aside isn't spoiled, even if nothing else is named" 
   expect game == after_the_spoon()
 }
 
+test "a line that has the word \"ask\" or \"talk\" isn't always a question" {
+  var game = after_the_spoon()
+  _ = game.enter(each("I won't ask about the taxi", "I don't want to talk about the bicycle"))
+  expect game == after_the_spoon()
+
+  _ = game.enter("Can we talk? I'm sorry about the bicycle")
+  expect game.status(:bicycle) == :resolved(:caught) and game.phase == :evening
+}
+
 test "the diary shows what you did, and not how he took it or whether it fell" {
   var game = after_the_spoon()
   _ = game.enter("ask taxi")
