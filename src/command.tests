@@ -245,3 +245,27 @@ test "a \"not\" after the \"sorry\" sets a thing aside, unless it's what you fai
 
   expect_named("sorry for nothing least of all the fern", [])
 }
+
+test "a sentence that names nothing doesn't change the apology after it" {
+  for preface in ["Can we talk? ", "Martin, we need to talk. ", "I didn't ask! ", "Hello. "] {
+    for line in refusals
+        + ["I'm sorry about the taxi", "sorry taxi, fern", "I feel sorry for the bus"] {
+      expect (preface + line, parse(preface + line)) == (preface + line, parse(line))
+    }
+  }
+}
+
+test "a question counts unless you're declining to put it" {
+  verb = each("ask", "talk")
+  for lead in ["", "I want to", "no, let's", "It's not that. Let's", "I don't get it, so"] {
+    expect parse("{lead} {verb} about the taxi") == :ask([:taxi])
+  }
+
+  for lead in ["I won't", "I don't want to", "I refuse to", "let's not", "don't", "I'll never"] {
+    expect parse("{lead} {verb} about the taxi{each("", ". Okay?", ", sorry")}") == :ask([])
+  }
+
+  for lead in ["can't we", "why won't you"] {
+    expect parse("{lead} {verb} about the taxi?") == :ask([:taxi])
+  }
+}
