@@ -32,6 +32,8 @@
 - On the evening of an outburst, its trifle can't be asked about or apologized for. Trying is free.
 - Gratitude also resolves every waiting kindness on a related subject.
 - A line that names nothing that has happened, or only what's resolved, costs nothing.
+- A line's first "ask", "talk" or "sorry" decides what it is, except that "Can we talk? I'm sorry..."
+  is an apology. A question that you decline to put ("I won't ask") names nothing.
 - An apology names the first thing after its "sorry" or "apologize", and those listed with it. The
   list ends with the sentence, or at other talk, as in "sorry about the taxi, I liked the lasagna".
   Another "sorry" starts another list. In doubt it names less, since trying again is free.

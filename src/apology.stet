@@ -1,7 +1,7 @@
 // Works out what a typed apology names. To name too much can spoil a kindness for good, and to name
 // too little costs nothing, so wording that isn't recognized ends the list.
 import ./things { Thing }
-import ./words { Word }
+import ./words { Word, ends_phrase, is_name }
 
 // The name comes after an apology, and before any word that sets things aside. The sentence has no
 // question mark, unless it also asks to talk.
@@ -75,10 +75,6 @@ fn named_by_sentence(sentence: [Word]) -> List<Thing> {
   // The end of the sentence finishes a list too.
   if meant.size == sentence.size and not may_be_praise { named + unsure } else { named }
 }
-
-fn is_name(word: Word) -> Bool { word is :name(_) }
-
-fn ends_phrase(word: Word) -> Bool { word is :pause | :conjunction }
 
 fn first_phrase(rest: [Word]) -> [Word] { rest[..rest.find_where(ends_phrase) else rest.size] }
 

@@ -1,7 +1,7 @@
 // Works out what a typed line means.
 import ./apology
 import ./things { Thing }
-import ./words { Word }
+import ./words { Word, ends_phrase, is_name }
 
 pub type Command =
   | choose(Int)
@@ -36,10 +36,26 @@ pub fn parse(line: Str) -> Command {
   }
 }
 
-// The first verb decides what the line is.
+// The first verb decides what the line is, unless it only leads up to an apology.
 fn parse_speech(line: [Word]) -> Command {
-  verb = line.first_where(word => word is :question | :apology) else return :unknown
-  if verb == :question { :ask(things_in(line)) } else { :sorry(apology.named_by(line)) }
+  verb = line.find_where(word => word is :question | :apology) else return :unknown
+  if line[verb] == :apology or turns_to_apology(line[verb..]) {
+    return :sorry(apology.named_by(line))
+  }
+
+  :ask(if declines(line[..verb], line[verb..]) { [] } else { things_in(line) })
+}
+
+// "Talk? I'm sorry about the lamp" does, but "ask if he's sorry about the lamp" doesn't.
+fn turns_to_apology(question: [Word]) -> Bool {
+  before_name = question[..question.find_where(is_name) else question.size]
+  before_name.find_where(ends_phrase) is some(end) and before_name[end..].has(:apology)
+}
+
+// "I won't ask about the lamp" does, but "won't you talk about the lamp?" doesn't.
+fn declines(lead: [Word], question: [Word]) -> Bool {
+  lead.last_where(word => word == :negation or ends_phrase(word)) == :negation
+    and question.first_where(word => word is :question_mark | :stop) != :question_mark
 }
 
 fn things_in(line: [Word]) -> List<Thing> { Thing.all.filter(thing => line.has(:name(thing))) }

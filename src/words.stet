@@ -23,6 +23,10 @@ pub type Word =
   | question_mark
   | stop  // ends a sentence
 
+pub fn is_name(word: Word) -> Bool { word is :name(_) }
+
+pub fn ends_phrase(word: Word) -> Bool { word is :pause | :conjunction | :stop }
+
 table role(spelling: Str) -> Word? {
   "sorry"                                 => :apology
   "ask" or "talk"                         => :question
