@@ -123,6 +123,7 @@ test "nor does a question, or an apology for everything else" {
     "Should I apologize for the taxi?",
     "Sorry for the taxi and the lamp? Never.",
     "are you sorry about the taxi",
+    "you should be ashamed as well as sorry about the taxi",
     "Sorry. The taxi was fine.",
     "sorry, I liked the taxi",
     "sorry for the noise not the taxi",

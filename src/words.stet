@@ -67,7 +67,7 @@ const rewordings: List<(Text, Text)> = [
   ("apologize", "say sorry"),
   ("apologise", "say sorry"),
   ("let me", "i will"),
-  (" as well as ", " and "),
+  (" as well as the ", " and the "),
   (" as for ", " but "),
 ]
 
