@@ -134,8 +134,10 @@ fn opens_apology(start: [Word], starts_sentence: Bool) -> Bool {
 fn sets_aside(apology: [Word]) -> Bool {
   at = apology.find(:negation) else return false
   if apology[..at].has(:speaker) { return false }
-  (apology.get(at - 1), apology.get(at + 1)) is not (some(:preposition), some(:gerund))
-    | (some(:apology), some(:lead_in))
+  match (apology.get(at - 1), apology.get(at + 1)) {
+    (some(:preposition), some(:gerund)) | (some(:apology), some(:lead_in)) => false
+    else => true
+  }
 }
 
 // "I'd like to say" does, but "should I say", "I'd say" and "Martin should say" don't.

@@ -59,6 +59,10 @@ test "every thing can be named, alone or with any other" {
   }
 }
 
+fn expect_named(line: Str, named: [Thing]) {
+  expect (line, parse(line)) == (line, Command.sorry(named))
+}
+
 const joints: List<Text> = [". ", "! ", "; ", ", ", " and ", ", and ", " - ", "—", " (", " "]
 
 const mentions: List<Text> = [
@@ -105,8 +109,7 @@ const refusals: List<Text> = [
 test "an apology doesn't name what's mentioned, set aside or refused after it" {
   for joint in joints {
     for aside in mentions + exceptions + refusals {
-      line = "sorry for the taxi{joint}{aside}"
-      expect (line, parse(line)) == (line, Command.sorry([:taxi]))
+      expect_named("sorry for the taxi{joint}{aside}", [:taxi])
     }
   }
 }
@@ -140,10 +143,6 @@ const verbs: List<Text> = [
 ]
 
 const helpers: List<Text> = ["do", "will", "must", "should"]
-
-fn expect_named(line: Str, named: [Thing]) {
-  expect (line, parse(line)) == (line, Command.sorry(named))
-}
 
 test "the same words are an apology only if you say them of yourself, as a statement" {
   for preface in ["", "so ", "Martin ", "Martin, ", "I liked the rug. ", "I liked the rug and "] {
