@@ -29,8 +29,8 @@ up. His wishes are dealt afresh for each game.
 You can talk once the day's choice is made. He goes to bed if you ask about something that hasn't
 fallen, or apologize for something that he liked. That apology also spoils the kindness.
 
-Put the names after the "sorry", in the same sentence. He answers for each incident that he heard
-you name, so if he missed one, say it again more plainly.
+Put the names after the "sorry", in the same sentence, and start a new sentence for anything else.
+He answers for each incident that he heard you name, so if he missed one, say it again more plainly.
 
 ## What's proved
 
@@ -45,9 +45,10 @@ you name, so if he missed one, say it again more plainly.
 - An apology changes no incident that it doesn't name. If he's listening, it clears, catches or
   takes back each unresolved one that it does.
 - A typed apology only names things that come after a "sorry" in the same sentence, and before any
-  "but". That proof starts once the line is split into words and each is given its role. Doing that
-  is only tested, and so is which of those things count: that a list is taken in full, and that a
-  refusal or a passing mention isn't.
+  "but". A sentence with a question mark names nothing, unless it also has an "ask" or a "talk".
+  The rest of reading a line is only tested: splitting it into words, telling an apology from a
+  question, taking a list in full, and leaving out a refusal, a demand or a passing mention. It can
+  still mishear loose wording, and NOTES.md has examples.
 - If he's listening, a question about one thing that fell clears it or gets you thanked. Only thanks
   reach other incidents: just the waiting kindnesses on related subjects, which the flood's list has
   once each. No question lowers your score. Putting his answers into words is only tested.
