@@ -1,12 +1,16 @@
 // Works out what a typed line means.
 import ./apology
+import ./plain
 import ./things { Thing }
 import ./words { Word, ends_phrase, is_name }
 
+// What Martin takes a line to mean.
+pub type Intent = ask(List<Thing>) | sorry(List<Thing>)
+
 pub type Command =
   | choose(Int)
-  | ask(List<Thing>)
-  | sorry(List<Thing>)
+  | plain(Intent)
+  | loose(Intent)  // he may have misheard
   | diary(List<Thing>)
   | think
   | blank
@@ -18,7 +22,7 @@ pub type Command =
 const between_words = ascii_set_where(c => not c.is_letter())
 
 pub fn parse(line: Str) -> Command {
-  claim if result is :sorry(named) {
+  claim if result is :plain(:sorry(named)) | :loose(:sorry(named)) {
     every thing in named { apology.has_apology_for(words.read(line), thing) }
   }
 
@@ -32,13 +36,16 @@ pub fn parse(line: Str) -> Command {
     ["think"] => :think
     ["help"] => :help
     ["quit" | "exit"] => :quit
-    else => parse_speech(words.read(line))
+    else => {
+      intent = parse_speech(words.read(line)) else return :unknown
+      if plain.is_plain(line) { :plain(intent) } else { :loose(intent) }
+    }
   }
 }
 
 // The first verb decides what the line is, unless it only leads up to an apology.
-fn parse_speech(line: [Word]) -> Command {
-  verb = line.find_where(word => word is :question | :apology) else return :unknown
+fn parse_speech(line: [Word]) -> Intent? {
+  verb = try line.find_where(word => word is :question | :apology)
   if line[verb] == :apology or turns_to_apology(line[verb..]) {
     return :sorry(apology.named_by(line))
   }

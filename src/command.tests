@@ -1,3 +1,5 @@
+import ./forms
+
 expect parse(" 2 ") == :choose(2)
 expect parse(" \t") == :blank
 expect parse("Go to bed.") == :sleep
@@ -6,21 +8,50 @@ expect parse(each("quit", "exit")) == :quit
 expect parse("quit sulking") == :unknown
 expect parse("99999999999999999999999") == :unknown
 
-expect parse("ask fern") == :ask([:fern])
-expect parse("Martin, can we talk about the FERN?") == :ask([:fern])
-expect parse("ask if he's sorry about the lamp") == :ask([:lamp])
+fn heard(line: Str) -> Intent {
+  match parse(line) {
+    :plain(intent) | :loose(intent) => intent
+    else => panic("it's neither a question nor an apology")
+  }
+}
+
+test "a plain line names every item" {
+  for line in forms.questions("taxi") {
+    for mark in ["", ".", "!", "?"] { expect parse(line + mark) == :plain(:ask([:taxi])) }
+  }
+
+  names = ["fern", "taxi", "spoon"].first_items(each(1..=3))
+  named = Thing.all.filter(thing => names.has(thing.name))
+  for line in forms.apologies(names) {
+    for typed in [line, line.upper_ascii() + ".", " " + line.replace(" ", "  ") + " ! "] {
+      expect parse(typed) == :plain(:sorry(named))
+    }
+  }
+}
+
+test "a plain apology can list everything, and repeat itself" {
+  list = (Thing.all[..] + Thing.all).map(thing => thing.name).join(each(",", " and ", ", and "))
+  expect parse("sorry {list}") == :plain(:sorry(Thing.all))
+}
+
+expect parse("sorry lasagna taxi") == :loose(:sorry([:lasagna, :taxi]))
+expect parse("can we talk about the taxi?") == :loose(:ask([:taxi]))
+
+expect heard("ask fern") == :ask([:fern])
+expect heard("Martin, can we talk about the FERN?") == :ask([:fern])
+expect heard("ask if he's sorry about the lamp") == :ask([:lamp])
 
 test "an apology names whole words, once each" {
-  expect parse("I'm sorry about the lamp, the fern and the lamp.") == :sorry([:lamp, :fern])
-  expect parse("sorry for not watering the fern") == :sorry([:fern])
-  expect parse("sorry for the whole business") == :sorry([])
-  expect parse("I apologize for everything") == :sorry([])
+  expect heard("I'm sorry about the lamp, the fern and the lamp.") == :sorry([:lamp, :fern])
+  expect heard("sorry for not watering the fern") == :sorry([:fern])
+  expect heard("sorry for the whole business") == :sorry([])
+  expect heard("I apologize for everything") == :sorry([])
 }
 
 test "an apology doesn't name what it sets aside" {
   rest = each("not the lamp", "not lamp", "but the lamp was you", "except the lamp", "ask lamp")
-  expect parse("sorry for the fern, {rest}") == :sorry([:fern])
-  expect parse("I'm not sorry about the fern") == :sorry([])
+  expect heard("sorry for the fern, {rest}") == :sorry([:fern])
+  expect heard("I'm not sorry about the fern") == :sorry([])
 }
 
 test "an apology can be put in many ways" {
@@ -45,22 +76,22 @@ test "an apology can be put in many ways" {
     "I'm not sorry about the lamp. I do apologize for the taxi & the fern",
     "sorry about the taxi and the fern, can we talk about the lamp?",
   )
-  expect parse(line) == :sorry([:taxi, :fern])
+  expect heard(line) == :sorry([:taxi, :fern])
 }
 
 test "every thing can be named, alone or with any other" {
   for first in Thing.all {
-    expect parse("ask about the {first.name}") == :ask([first])
+    expect heard("ask about the {first.name}") == :ask([first])
     expect parse("diary {first.name}") == :diary([first])
     for second in Thing.all {
       both = Thing.all.filter(thing => thing == first or thing == second)
-      expect parse("sorry for the {first.name} and the {second.name}") == :sorry(both)
+      expect heard("sorry for the {first.name} and the {second.name}") == :sorry(both)
     }
   }
 }
 
 fn expect_named(line: Str, named: [Thing]) {
-  expect (line, parse(line)) == (line, Command.sorry(named))
+  expect (line, heard(line)) == (line, Intent.sorry(named))
 }
 
 const joints: List<Text> = [". ", "! ", "; ", ", ", " and ", ", and ", " - ", "—", " (", " "]
@@ -115,11 +146,11 @@ test "an apology doesn't name what's mentioned, set aside or refused after it" {
 }
 
 test "an apology doesn't name what's mentioned before it" {
-  expect parse("{each(mentions)}{each(". ", "? ", ", ", " and ")}sorry about the taxi")
+  expect heard("{each(mentions)}{each(". ", "? ", ", ", " and ")}sorry about the taxi")
     == :sorry([:taxi])
 }
 
-test "a refusal names nothing" { expect parse(each(refusals)) == :sorry([]) }
+test "a refusal names nothing" { expect heard(each(refusals)) == :sorry([]) }
 
 test "nor does a question, or an apology for everything else" {
   line = each(
@@ -135,7 +166,7 @@ test "nor does a question, or an apology for everything else" {
     "sorry for everything apart from the taxi",
     "sorry for everything other than the taxi",
   )
-  expect parse(line) == :sorry([])
+  expect heard(line) == :sorry([])
 }
 
 const verbs: List<Text> = [
@@ -250,7 +281,7 @@ test "a sentence that names nothing doesn't change the apology after it" {
   for preface in ["Can we talk? ", "Martin, we need to talk. ", "I didn't ask! ", "Hello. "] {
     for line in refusals
         + ["I'm sorry about the taxi", "sorry taxi, fern", "I feel sorry for the bus"] {
-      expect (preface + line, parse(preface + line)) == (preface + line, parse(line))
+      expect (preface + line, heard(preface + line)) == (preface + line, heard(line))
     }
   }
 }
@@ -258,14 +289,14 @@ test "a sentence that names nothing doesn't change the apology after it" {
 test "a question counts unless you're declining to put it" {
   verb = each("ask", "talk")
   for lead in ["", "I want to", "no, let's", "It's not that. Let's", "I don't get it, so"] {
-    expect parse("{lead} {verb} about the taxi") == :ask([:taxi])
+    expect heard("{lead} {verb} about the taxi") == :ask([:taxi])
   }
 
   for lead in ["I won't", "I don't want to", "I refuse to", "let's not", "don't", "I'll never"] {
-    expect parse("{lead} {verb} about the taxi{each("", ". Okay?", ", sorry")}") == :ask([])
+    expect heard("{lead} {verb} about the taxi{each("", ". Okay?", ", sorry")}") == :ask([])
   }
 
   for lead in ["can't we", "why won't you"] {
-    expect parse("{lead} {verb} about the taxi?") == :ask([:taxi])
+    expect heard("{lead} {verb} about the taxi?") == :ask([:taxi])
   }
 }

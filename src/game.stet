@@ -1,5 +1,5 @@
 // The month, as a value that takes one command at a time and returns what to print.
-import ./command { Command }
+import ./command { Command, Intent }
 import ./deal { Day, Deal, day_count }
 import ./diary
 import ./ending
@@ -67,9 +67,9 @@ spec fn Game.will_discuss(self, thing: Thing) -> Bool {
 }
 
 // He goes to bed if you ask about something that hasn't fallen, or take back a kindness.
-spec fn Game.is_misstep(self, command: Command) -> Bool {
+spec fn Game.is_misstep(self, intent: Intent) -> Bool {
   any past in @ledge.incidents {
-    @will_discuss(past.thing) and match command {
+    @will_discuss(past.thing) and match intent {
       :ask(named) => @remembered(named) == [past.thing] and past.status is :waiting(_)
       :sorry(named) =>
         named.has(past.thing) and past.feeling == :kindness and past.status is not :resolved(_)
@@ -79,28 +79,31 @@ spec fn Game.is_misstep(self, command: Command) -> Bool {
 }
 
 pub fn Game.respond(edit self, command: Command) -> List<Paragraph> {
+  spec meant = if command is :plain(intent) | :loose(intent) { some(intent) } else { none }
+
   // Whatever you typed, the reply has a hint of every incident that fell.
   claim every i, was in old @ledge.incidents {
     if fell(was, @ledge.incidents[i]) { result.has(speech.hint(was, @today().thing)) }
   }
 
   // An apology leaves alone all that it doesn't name.
-  claim if command is :sorry(named) {
+  claim if meant is some(:sorry(named)) {
     every i, was in old @ledge.incidents { named.has(was.thing) or @ledge.incidents[i] == was }
   }
 
   // This is all that a command does to the ledge.
   spec before = old @ledge.incidents
-  claim match command {
-    :choose(number) if old @phase == :morning and number is 1..=2 => {
+  claim match meant {
+    none if command is :choose(number) and old @phase == :morning and number is 1..=2 => {
       today = (old self).today()
       feeling = @deal.feeling_about(today.thing, today.menu[number - 1])
       were_pushed(before, @ledge.incidents, today.thing)
         and @ledge.incidents.last() == Incident { thing: today.thing, feeling }
     }
-    :ask(named) if (old self).remembered(named) is [thing] and (old self).will_discuss(thing) =>
-      were_asked_about(before, @ledge.incidents, thing)
-    :sorry(named) => @ledge.incidents.size == before.size and every i, was in before {
+    some(:ask(named))
+      if (old self).remembered(named) is [thing] and (old self).will_discuss(thing) =>
+        were_asked_about(before, @ledge.incidents, thing)
+    some(:sorry(named)) => @ledge.incidents.size == before.size and every i, was in before {
       if named.has(was.thing) and (old self).will_discuss(was.thing) {
         was_apologized_for(was, @ledge.incidents[i])
       } else {
@@ -111,7 +114,7 @@ pub fn Game.respond(edit self, command: Command) -> List<Paragraph> {
   }
 
   // It never hurts to ask, and it costs nothing to look back.
-  claim if command is :ask(_) { @ledge.warmth() >= (old @ledge).warmth() }
+  claim if meant is some(:ask(_)) { @ledge.warmth() >= (old @ledge).warmth() }
   claim if command is :diary(_) | :think | :help | :unknown { self == old self }
 
   // A trifle is only off limits because it set off an outburst.
@@ -128,7 +131,7 @@ pub fn Game.respond(edit self, command: Command) -> List<Paragraph> {
     :quit => Phase.over
     :choose(1..=2) if old @phase == :morning => :evening
     _ if goes_to_sleep => if old @day < 27 { :morning } else { :over }
-    _ if (old self).is_misstep(command) => :night
+    _ if meant is some(intent) and (old self).is_misstep(intent) => :night
     else => old @phase
   }
 
@@ -136,16 +139,9 @@ pub fn Game.respond(edit self, command: Command) -> List<Paragraph> {
 
   match command {
     :choose(number) => @choose(number)
-    :ask(_) | :sorry(_) if @phase == :morning => [:prose("You can talk this evening."), @prompt()]
-    :ask(_) | :sorry(_) if @phase != :evening => [:prose("He snores, pointedly."), @prompt()]
-    :ask(named) => {
-      reply = @ask(named)
-      @hear(reply)
-    }
-    :sorry(named) => {
-      reply = @apologize(named)
-      @hear(reply)
-    }
+    :plain(_) | :loose(_) if @phase == :morning => [:prose("You can talk this evening."), @prompt()]
+    :plain(_) | :loose(_) if @phase != :evening => [:prose("He snores, pointedly."), @prompt()]
+    :plain(intent) | :loose(intent) => @hear(intent)
     :diary(named) => @read_diary(named) + [@prompt()]
     :think => diary.loose_ends(@ledge) + [@prompt()]
     :blank | :sleep => @sleep()
@@ -234,8 +230,13 @@ fn Game.apologize(edit self, named: [Thing]) -> Reply {
   reply
 }
 
-fn Game.hear(edit self, reply: Reply) -> List<Paragraph> {
+fn Game.hear(edit self, intent: Intent) -> List<Paragraph> {
   require @phase == :evening
+
+  reply = match intent {
+    :ask(named) => @ask(named)
+    :sorry(named) => @apologize(named)
+  }
 
   if reply.is_misstep { @phase = :night }
   reply.said + [@prompt()]

@@ -1,0 +1,43 @@
+// The few forms of a question or an apology that can't be misheard. Any other wording is loose.
+import ./things { Thing }
+
+const apology_openings: List<Text> = [
+  "sorry ", "i'm sorry ", "i’m sorry ", "i am sorry ", "apologize ", "i apologize ",
+]
+
+pub fn is_plain(line: Str) -> Bool {
+  if line.trim().strip_suffix("?") is some(question) { return is_question(tidy(question)) }
+
+  text = tidy(without_closing_mark(line))
+  is_question(text) or is_apology(text)
+}
+
+fn without_closing_mark(line: Str) -> Str {
+  trimmed = line.trim()
+  (trimmed.strip_suffix(".") else trimmed.trim_suffix("!")).trim()
+}
+
+// Returns the words and commas in lower case, with one space between each.
+fn tidy(line: Str) -> Text {
+  line.lower_ascii().replace(",", " , ").words().list().join(" ")
+}
+
+fn is_question(text: Str) -> Bool {
+  rest = text.strip_prefix("ask ") else return false
+  name = rest.trim_prefix("martin ").trim_prefix("about ").trim_prefix("the ")
+  Thing.from_name(name) is not none
+}
+
+fn is_apology(text: Str) -> Bool {
+  apology_openings.any(opening => text.strip_prefix(opening) is some(rest) and is_list(rest))
+}
+
+fn is_list(text: Str) -> Bool {
+  text.replace(" , and ", " , ").replace(" and ", " , ").split_text(" , ").all(is_item)
+}
+
+fn is_item(text: Str) -> Bool {
+  rest = text.strip_prefix("for ") else text.trim_prefix("about ")
+  name = rest.strip_prefix("the ") else rest.trim_prefix("your ")
+  Thing.from_name(name) is not none
+}
