@@ -330,3 +330,26 @@ test "any month ends, with each hint printed and every line fitting a terminal" 
   expect game.phase == :over and game.ledge.incidents.size == 28
   expect page.lines(transcript).all(line => line.size < 80)
 }
+
+// The evening of day 5 again. The taxi and the umbrella are kindnesses that fell, the lasagna is a
+// slight that fell, the bicycle is a waiting kindness, and the spoon is the trifle.
+fn after_first_choices() -> Game {
+  var game = Game.new(6)
+  for line in ["1", "", "1", "", "1", "", "1", "", "1"] { _ = game.enter(line) }
+  game
+}
+
+const misheard_apologies: List<Text> = [
+  "sorry about the bike thanks for the taxi",
+  "sorry for everything minus the taxi",
+  "I should apologize for the taxi but I won't",
+]
+
+const misheard_question = "ask about the river, not the bicycle"
+
+test "a line that he mishears doesn't spoil a kindness or cost the evening" {
+  var game = after_first_choices()
+  _ = game.enter(each(misheard_apologies + [misheard_question]))
+  expect game.phase == :evening
+  expect game.ledge == after_first_choices().ledge
+}
