@@ -73,7 +73,6 @@ spec fn Game.is_misstep(self, intent: Intent) -> Bool {
       :ask(named) => @remembered(named) == [past.thing] and past.status is :waiting(_)
       :sorry(named) =>
         named.has(past.thing) and past.feeling == :kindness and past.status is not :resolved(_)
-      else => false
     }
   }
 }
@@ -85,6 +84,9 @@ pub fn Game.respond(edit self, command: Command) -> List<Paragraph> {
   claim every i, was in old @ledge.incidents {
     if fell(was, @ledge.incidents[i]) { result.has(speech.hint(was, @today().thing)) }
   }
+
+  // Whatever he took a loose line to mean, it costs nothing by itself.
+  claim if command is :loose(_) { @ledge == old @ledge and @phase == old @phase }
 
   // An apology leaves alone all that it doesn't name.
   claim if meant is some(:sorry(named)) {

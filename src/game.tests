@@ -353,3 +353,24 @@ test "a line that he mishears doesn't spoil a kindness or cost the evening" {
   expect game.phase == :evening
   expect game.ledge == after_first_choices().ledge
 }
+
+// No plain line has any of these words.
+type Stray = minus | thanks | so | never | but | was | sarcastically
+type Gap = Int where 0 <= it <= 4
+
+test "no line with a stray word in it costs anything by itself" (
+  first: (Gap, Stray),
+  more: List<(Gap, Stray)>,
+) {
+  before = after_first_choices()
+  for incident in before.ledge.incidents {
+    for verb in ["ask", "sorry", "apologize"] {
+      var words: List<Str> = [verb, "about", "the", incident.thing.name]
+      for (gap, stray) in more + [first] { words.insert(gap, stray.name) }
+
+      var game = copy before
+      _ = game.enter(words.join(" "))
+      expect game.phase == :evening and game.ledge == before.ledge
+    }
+  }
+}
