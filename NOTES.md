@@ -1,25 +1,7 @@
 # Notes
 
 ## Open questions about the spec
-- **How do asking and apologizing differ?** The spec lets both clear an incident. Here a question
-  names one incident, and only works once that has fallen. An apology can name many, and also
-  reaches a slight that's still waiting.
-- **What does an apology "actually name"?** Here it's the list after the "sorry", as set out below.
-  That goes by word order and not by meaning, so "about the taxi, I'm sorry" names nothing.
-- **Should Martin check before he accepts a loosely worded apology?** Today he doesn't, and word
-  order can still name too much. Each of these names the taxi, which spoils it if it was a kindness:
-  "sorry about the bike thanks for the taxi", "sorry for everything minus the taxi", "sorry about
-  the rug and the taxi, by the way, was great" and "I should apologize for the taxi but I won't".
-  Likewise "sorry for the bus ticket" names two things. If he said the names back and waited for a
-  "yes", none of that could hurt, but it would cost the player a line.
-- **What is a question about?** Here it's the one thing that its line mentions, however it does so.
-  "Ask about the river, not the bicycle" asks about the bicycle, and can cost you the evening.
-- **Should each slight on the edge show?** Here only the oldest does, so the others can hang there
-  for days with no sign. He could show them in turn.
-- **How many is "several"?** Here it's three or more. One or two just hang on the edge, so
-  nothing ever falls without a speech.
-- **What is "equally delayed"?** Here the gratitude is as late as the anger: it comes when you ask,
-  which is days after the kindness. There's no further wait after the question.
+None.
 
 ## Rules that must always hold
 1. Everything I did is waiting, spoken or resolved. Nothing is forgotten or counted twice.
@@ -29,19 +11,36 @@
 5. A choice only pushes older incidents on related subjects, and they only fall several at once.
 6. Asking about something that fell always clears it or gets me thanked, and asking never hurts me.
 7. Only my questions and apologies resolve anything. Looking back or sleeping never does.
+8. Talking changes an incident or sends Martin to bed only after a plain line, or after my "yes" to
+   the names that he has just said back.
+9. A "yes" does just what he said back, and only once.
+10. His checking, and my turning it down, cost nothing and give nothing away.
 
 ## Other rules that a player would notice
 - There are five subjects, in a ring: belongings, money, ambitions, company and chores. A choice
   pushes its own subject two steps and its neighbors one. The edge is four steps from the back.
+- "Several" is three or more. One or two just hang on the edge, so nothing falls without a speech.
 - What hangs on the edge only falls with a push from a related subject. On an evening with no
-  outburst, the oldest slight that hangs there shows its subject in what Martin does.
+  outburst, the oldest slight that hangs there shows its subject in what Martin does. No other does.
 - Each scene has a familiar choice and a polite one. He wants familiarity on two or three subjects
   and politeness on the rest, all month. What he wants is a kindness, and the other is a slight.
 - A month has 28 of the 30 scenes. Unless you clear things early, the first outburst is about the
   spoon, by day 6.
 - On the evening of an outburst, its trifle can't be asked about or apologized for. Trying is free.
-- Gratitude also resolves every waiting kindness on a related subject.
+- A question names one incident, and only works once that has fallen. An apology can name many, and
+  also reaches a slight that's still waiting.
+- Gratitude comes as soon as you ask. It also resolves every waiting kindness on a related subject.
 - A line that names nothing that has happened, or only what's resolved, costs nothing.
+- When he checks a loose line, he lists all the names that he heard and that have happened, in the
+  diary's order. A "yes" does what the plain line with those names does.
+- He doesn't check a line that can change nothing: in the morning, after he has gone to bed, a
+  question about several incidents, or a line that names only what's resolved, what hasn't happened
+  or that evening's trifle.
+- A "yes" or a "no" is the whole line, with a plain line's leeway on case, spaces and one closing "."
+  or "!". With nothing to answer, it changes nothing.
+- "I’m sorry" is plain with either apostrophe. "Im sorry", "apologise", "&" and "and," are loose.
+- He hears names by word order and not by meaning, so "about the taxi, I'm sorry" names nothing. In
+  a question, he hears every name that the line mentions.
 - A line's first "ask", "talk" or "sorry" decides what it is, except that "Can we talk? I'm
   sorry..." is an apology. A question that you decline to put ("I won't ask") names nothing.
 - An apology names the first thing after its "sorry" or "apologize", and those listed with it. The

@@ -11,6 +11,8 @@ pub type Command =
   | choose(Int)
   | plain(Intent)
   | loose(Intent)  // he may have misheard
+  | yes
+  | no
   | diary(List<Thing>)
   | think
   | blank
@@ -32,6 +34,8 @@ pub fn parse(line: Str) -> Command {
   lowered = line.lower_ascii()
   match lowered.split_in(between_words).filter(word => not word.is_empty()) {
     ["sleep" | "bed" | "next" | "goodnight"] | ["go", "to", "sleep" | "bed"] => :sleep
+    _ if plain.without_closing_mark(lowered) is "yes" | "y" => :yes
+    _ if plain.without_closing_mark(lowered) is "no" | "n" => :no
     ["diary", ..] => :diary(things_in(words.read(line)))
     ["think"] => :think
     ["help"] => :help

@@ -8,6 +8,15 @@ expect parse(each("quit", "exit")) == :quit
 expect parse("quit sulking") == :unknown
 expect parse("99999999999999999999999") == :unknown
 
+test "a yes or a no has to be the whole line" {
+  (word, answer) =
+    each(("yes", Command.yes), ("Y", Command.yes), ("No", Command.no), ("n", Command.no))
+  for mark in ["", " ", ".", "!", " . "] { expect parse(" {word}{mark}") == answer }
+  for rest in ["?", "...", "!!", ",", " 2", " yes", " but not the taxi"] {
+    expect parse(word + rest) == :unknown
+  }
+}
+
 fn heard(line: Str) -> Intent {
   match parse(line) {
     :plain(intent) | :loose(intent) => intent

@@ -20,6 +20,7 @@ pub type Game {
   ledge: Ledge,
   day: Int = 0,
   outburst_trifles: List<Thing> = [],
+  said_back: Intent? = none,  // what he has just asked you to confirm
   pub readonly phase: Phase = :morning,
 }
   claim @deal.is_full_month() and 0 <= @day < @deal.days.size
@@ -32,6 +33,7 @@ pub type Game {
   claim every i, incident in @ledge.incidents { @deal.days.get(i)?.thing == incident.thing }
   claim every trifle in @outburst_trifles { @ledge.remembers(trifle) }
   claim @outburst_trifles.size <= @ledge.incidents.size
+  claim @said_back is none or @phase == :evening
   // His wishes last all month, and the ledge is never swapped for one that has forgotten something.
   claim every method {
     @deal == old @deal and only_moves_on(old @ledge.incidents, @ledge.incidents)
@@ -53,6 +55,8 @@ const commands = Paragraph.rows([
   "sleep            end the day (an empty line will do)",
   "help, quit",
 ])
+
+const yes_or_no = Paragraph.prose("[yes or no]")
 
 pub fn Game.new(seed: Int) -> Game { Game { deal: Deal.new(seed), ledge: Ledge.new() } }
 
@@ -77,8 +81,17 @@ spec fn Game.is_misstep(self, intent: Intent) -> Bool {
   }
 }
 
+// He only acts on a plain line, or on a "yes" to what he has just said back.
+spec fn Game.acts_on(self, command: Command) -> Intent? {
+  match command {
+    :plain(intent) => intent
+    :yes => @said_back
+    else => none
+  }
+}
+
 pub fn Game.respond(edit self, command: Command) -> List<Paragraph> {
-  spec meant = if command is :plain(intent) | :loose(intent) { some(intent) } else { none }
+  spec meant = (old self).acts_on(command)
 
   // Whatever you typed, the reply has a hint of every incident that fell.
   claim every i, was in old @ledge.incidents {
@@ -87,6 +100,11 @@ pub fn Game.respond(edit self, command: Command) -> List<Paragraph> {
 
   // Whatever he took a loose line to mean, it costs nothing by itself.
   claim if command is :loose(_) { @ledge == old @ledge and @phase == old @phase }
+
+  // A check lasts for one line, and what awaits your "yes" is what he has just said back.
+  claim if @said_back is some(intent) {
+    command is :loose(_) and result == [talk.say_back(intent), yes_or_no]
+  }
 
   // An apology leaves alone all that it doesn't name.
   claim if meant is some(:sorry(named)) {
@@ -115,9 +133,12 @@ pub fn Game.respond(edit self, command: Command) -> List<Paragraph> {
     else => @ledge.incidents == before
   }
 
-  // It never hurts to ask, and it costs nothing to look back.
+  // It never hurts to ask, and it costs nothing to look back or to turn down his check.
   claim if meant is some(:ask(_)) { @ledge.warmth() >= (old @ledge).warmth() }
-  claim if command is :diary(_) | :think | :help | :unknown { self == old self }
+  spec declines = command == :no or (command == :blank and old @said_back is not none)
+  claim if declines or command is :diary(_) | :think | :help | :unknown {
+    self == Game { ..old self, said_back: none }
+  }
 
   // A trifle is only off limits because it set off an outburst.
   claim if (any i, was in before { fell(was, @ledge.incidents[i]) }) {
@@ -127,7 +148,8 @@ pub fn Game.respond(edit self, command: Command) -> List<Paragraph> {
   }
 
   // Only a misstep ends the evening early, and only sleep ends the day.
-  spec goes_to_sleep = command is :blank | :sleep and old @phase is :evening | :night
+  spec goes_to_sleep =
+    command is :blank | :sleep and not declines and old @phase is :evening | :night
   claim @day == if goes_to_sleep and old @day < 27 { old @day + 1 } else { old @day }
   claim @phase == match command {
     :quit => Phase.over
@@ -139,11 +161,16 @@ pub fn Game.respond(edit self, command: Command) -> List<Paragraph> {
 
   claim never panics
 
+  said_back = @said_back.take()
   match command {
     :choose(number) => @choose(number)
     :plain(_) | :loose(_) if @phase == :morning => [:prose("You can talk this evening."), @prompt()]
     :plain(_) | :loose(_) if @phase != :evening => [:prose("He snores, pointedly."), @prompt()]
+    :loose(intent) if @could_change_anything(intent) => @say_back(intent)
     :plain(intent) | :loose(intent) => @hear(intent)
+    :yes if said_back is some(intent) => @hear(intent)
+    :no | :blank if said_back is not none => [:prose("\"My mistake,\" says Martin."), @prompt()]
+    :yes | :no => [:prose("Martin isn't waiting for an answer."), @prompt()]
     :diary(named) => @read_diary(named) + [@prompt()]
     :think => diary.loose_ends(@ledge) + [@prompt()]
     :blank | :sleep => @sleep()
@@ -175,6 +202,7 @@ fn Game.prompt(self) -> Paragraph {
       [first, second] = @today().menu
       :rows(["1  {scene.choice(first).deed}", "2  {scene.choice(second).deed}"])
     }
+    :evening if @said_back is not none => yes_or_no
     :evening => :prose("[ask NAME, sorry NAME, or Enter to sleep]")
     :night | :over => :prose("[Martin has gone to bed early. Press Enter to sleep.]")
   }
@@ -212,6 +240,35 @@ fn Game.remembered(self, named: [Thing]) -> List<Thing> {
   named.filter(thing => @ledge.remembers(thing))
 }
 
+// This goes only by what the player can see, so that a check gives nothing away.
+fn Game.could_change_anything(self, intent: Intent) -> Bool {
+  match intent {
+    :ask(named) => @remembered(named) is [thing] and @is_open(thing)
+    :sorry(named) => named.any(thing => @is_open(thing))
+  }
+}
+
+fn Game.is_open(self, thing: Thing) -> Bool {
+  not @is_tonights_trifle(thing)
+    and @ledge.incidents.any(past => past.thing == thing and past.status is not :resolved(_))
+}
+
+fn Game.in_diary_order(self, named: [Thing]) -> List<Thing> {
+  @ledge.incidents.map(past => past.thing).filter(thing => named.has(thing))
+}
+
+fn Game.say_back(edit self, heard: Intent) -> List<Paragraph> {
+  require @phase == :evening
+
+  intent: Intent = match heard {
+    :ask(named) => :ask(@in_diary_order(named))
+    :sorry(named) => :sorry(@in_diary_order(named))
+  }
+
+  @said_back = intent
+  [talk.say_back(intent), @prompt()]
+}
+
 fn Game.ask(edit self, named: [Thing]) -> Reply {
   match @remembered(named) {
     [] => remark("\"About what?\" says Martin. Your diary has the names to use.")
@@ -233,7 +290,7 @@ fn Game.apologize(edit self, named: [Thing]) -> Reply {
 }
 
 fn Game.hear(edit self, intent: Intent) -> List<Paragraph> {
-  require @phase == :evening
+  require @phase == :evening and @said_back is none
 
   reply = match intent {
     :ask(named) => @ask(named)
@@ -254,6 +311,8 @@ fn Game.read_diary(self, named: [Thing]) -> List<Paragraph> {
 }
 
 fn Game.sleep(edit self) -> List<Paragraph> {
+  require @said_back is none
+
   if @phase == :over { return [] }
   if @phase == :morning { return [:prose("Make the day's choice first."), @prompt()] }
   if @day + 1 == day_count {

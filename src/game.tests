@@ -1,5 +1,5 @@
 import ./command
-import ./ledge { Feeling, Status }
+import ./ledge { Feeling, Outcome, Status }
 import ./page
 
 fn text_of(paragraphs: [Paragraph]) -> Text {
@@ -138,7 +138,8 @@ test "an apology clears what it names, and not the rest of the outburst" {
 test "an apology leaves alone what the line only mentions" {
   var game = after_the_spoon(), plain = after_the_spoon()
   line = each("I liked the lasagna. Sorry about the taxi", "sorry for taxi and not my umbrella")
-  expect game.enter(line) == plain.enter("sorry taxi")
+  _ = game.enter(line)
+  expect game.enter("yes") == plain.enter("sorry taxi")
   expect game == plain and game.status(:taxi) == :resolved(:cleared)
 }
 
@@ -170,7 +171,8 @@ test "praise that follows an apology doesn't spoil a kindness" {
     "amazing lasagna",
     "loving the lasagna",
   )
-  expect game.enter("sorry about the taxi, {praise}") == plain.enter("sorry taxi")
+  _ = game.enter("sorry about the taxi, {praise}")
+  expect game.enter("yes") == plain.enter("sorry taxi")
   expect game == plain
 }
 
@@ -186,7 +188,7 @@ test "a line that has the word \"ask\" or \"talk\" isn't always a question" {
   _ = game.enter(each("I won't ask about the taxi", "I don't want to talk about the bicycle"))
   expect game == after_the_spoon()
 
-  _ = game.enter("Can we talk? I'm sorry about the bicycle")
+  for line in ["Can we talk? I'm sorry about the bicycle", "yes"] { _ = game.enter(line) }
   expect game.status(:bicycle) == :resolved(:caught) and game.phase == :evening
 }
 
@@ -373,4 +375,46 @@ test "no line with a stray word in it costs anything by itself" (
       expect game.phase == :evening and game.ledge == before.ledge
     }
   }
+}
+
+fn checking(words: Str) -> Text { "\"You're {words}?\"\n[yes or no]" }
+
+fn Game.resolved(self) -> List<(Thing, Outcome)> {
+  @ledge.incidents.filter_map(past => if past.status is :resolved(outcome) {
+    (past.thing, outcome)
+  } else {
+    none
+  })
+}
+
+test "after a no, the kindness can still be thanked" {
+  var game = after_first_choices()
+  expect game.enter(each(misheard_apologies)) == checking("apologizing for the taxi")
+  _ = game.enter("no")
+  expect game == after_first_choices()
+
+  _ = game.enter("ask about the taxi")
+  expect game.resolved() == [(:taxi, :thanked), (:bicycle, :thanked)]
+}
+
+test "an empty line drops his check without ending the day" {
+  var game = after_first_choices()
+  expect game.enter(misheard_question) == checking("asking about the bicycle")
+  _ = game.enter("")
+  expect game == after_first_choices()
+
+  _ = game.enter(misheard_question)
+  expect game.enter("yes").contains("That's fine")
+  expect game.phase == :night
+}
+
+test "a yes counts once" {
+  var game = after_first_choices()
+  expect game.enter("I'm sorry I ate your lasagna") == checking("apologizing for the lasagna")
+  _ = game.enter("Yes.")
+  expect game.resolved() == [(:lasagna, :cleared)]
+
+  before = game
+  expect game.enter("yes").starts_with("Martin isn't waiting for an answer.")
+  expect game == before
 }

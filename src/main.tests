@@ -35,7 +35,8 @@ test "each line is answered as it's typed" with scenarios {
 
 test "an outburst and the apologies after it reach the screen" with scenarios {
   with_game(() => {
-    typed = "I won’t apologize for the umbrella\nI liked the lasagna. Sorry about the taxi\ndiary\n"
+    typed =
+      "I won’t apologize for the umbrella\nI liked the lasagna. Sorry about the taxi\ny\ndiary\n"
     printed = run_command("--seed 6", input: "1\n\n".repeat(4) + "1\n" + typed).stdout
     expect printed.contains("""
       "It's fine," says Martin. "It's just that the spoon..." Something gives way.
@@ -57,6 +58,11 @@ test "an outburst and the apologies after it reach the screen" with scenarios {
       "Sorry for what, exactly?" Martin waits. Nothing has been cleared.
 
       [ask NAME, sorry NAME, or Enter to sleep]
+
+
+      "You're apologizing for the taxi?"
+
+      [yes or no]
 
 
       "You're sorry about the taxi? Oh. I'd thought that was a nice thing you did

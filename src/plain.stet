@@ -12,7 +12,7 @@ pub fn is_plain(line: Str) -> Bool {
   is_question(text) or is_apology(text)
 }
 
-fn without_closing_mark(line: Str) -> Str {
+pub fn without_closing_mark(line: Str) -> Str {
   trimmed = line.trim()
   (trimmed.strip_suffix(".") else trimmed.trim_suffix("!")).trim()
 }

@@ -1,4 +1,5 @@
 // The evening's conversation: what Martin says to a question or an apology.
+import ./command { Intent }
 import ./deal { Deal }
 import ./ledge { Feeling, Ledge, Outcome }
 import ./page { Paragraph }
@@ -31,6 +32,27 @@ const floods: List<Text> = [
 ]
 
 const afterthoughts: List<Text> = ["And the", "Oh, and the", "Not to mention the"]
+
+// He's given only the names, so his words can't depend on how he feels or on what has fallen.
+pub fn say_back(intent: Intent) -> Paragraph {
+  match intent {
+    :ask(named) => :prose("\"You're asking about {listed(named)}?\"")
+    :sorry(named) => :prose("\"You're apologizing for {listed(named)}?\"")
+  }
+}
+
+fn listed(named: [Thing]) -> Text {
+  var text = ""
+  for at, thing in named {
+    if at > 0 {
+      text.add(if at == named.size - 1 { " and " } else { ", " })
+    }
+
+    text.add("the {thing.name}")
+  }
+
+  text
+}
 
 // What he really felt, in his own words.
 fn truth(deal: Deal, thing: Thing, feeling: Feeling) -> Text {
