@@ -81,6 +81,25 @@ spec fn Game.is_misstep(self, intent: Intent) -> Bool {
   }
 }
 
+// The line reaches something that's unresolved. Neither his feelings nor what fell come into it.
+spec fn Game.is_worth_checking(self, heard: Intent) -> Bool {
+  any past in @ledge.incidents {
+    @will_discuss(past.thing) and past.status is not :resolved(_) and match heard {
+      :ask(named) => @remembered(named) == [past.thing]
+      :sorry(named) => named.has(past.thing)
+    }
+  }
+}
+
+// It's the same kind of line, with the names that have happened, in the diary's order.
+spec fn Game.repeats(self, said: Intent, heard: Intent) -> Bool {
+  match (said, heard) {
+    (:ask(listed), :ask(named)) | (:sorry(listed), :sorry(named)) =>
+      listed == @ledge.incidents.filter(past => named.has(past.thing)).map(past => past.thing)
+    else => false
+  }
+}
+
 // He only acts on a plain line, or on a "yes" to what he has just said back.
 spec fn Game.acts_on(self, command: Command) -> Intent? {
   match command {
@@ -100,6 +119,12 @@ pub fn Game.respond(edit self, command: Command) -> List<Paragraph> {
 
   // Whatever he took a loose line to mean, it costs nothing by itself.
   claim if command is :loose(_) { @ledge == old @ledge and @phase == old @phase }
+
+  // Whether he checks, and what he says back, depend only on your line and on what you can see.
+  claim if command is :loose(heard) {
+    (@said_back is not none) == (old self).is_worth_checking(heard)
+      and if @said_back is some(said) { @repeats(said, heard) }
+  }
 
   // A check lasts for one line, and what awaits your "yes" is what he has just said back.
   claim if @said_back is some(intent) {
@@ -135,6 +160,7 @@ pub fn Game.respond(edit self, command: Command) -> List<Paragraph> {
 
   // It never hurts to ask, and it costs nothing to look back or to turn down his check.
   claim if meant is some(:ask(_)) { @ledge.warmth() >= (old @ledge).warmth() }
+  claim if command == :yes and meant is none { self == old self }
   spec declines = command == :no or (command == :blank and old @said_back is not none)
   claim if declines or command is :diary(_) | :think | :help | :unknown {
     self == Game { ..old self, said_back: none }
@@ -291,6 +317,7 @@ fn Game.apologize(edit self, named: [Thing]) -> Reply {
 
 fn Game.hear(edit self, intent: Intent) -> List<Paragraph> {
   require @phase == :evening and @said_back is none
+  claim if not (old self).could_change_anything(intent) { self == old self }
 
   reply = match intent {
     :ask(named) => @ask(named)

@@ -418,3 +418,97 @@ test "a yes counts once" {
   expect game.enter("yes").starts_with("Martin isn't waiting for an answer.")
   expect game == before
 }
+
+test "a plain apology counts at once" {
+  var game = after_first_choices()
+  _ = game.enter("I'm sorry for the lasagna, and about your UMBRELLA.")
+  expect game.resolved() == [(:lasagna, :cleared), (:umbrella, :taken_back)]
+  expect game.phase == :night
+}
+
+test "a yes with more to it drops his check" {
+  var game = after_first_choices()
+  expect game.enter("sorry lasagna taxi") == checking("apologizing for the taxi and the lasagna")
+  for line in ["yes but not the taxi", "yes"] {
+    _ = game.enter(line)
+    expect game == after_first_choices()
+  }
+}
+
+test "a plain line takes the place of the one that he was checking" {
+  var game = after_first_choices()
+  expect game.enter("can we talk about the taxi?") == checking("asking about the taxi")
+  for line in ["sorry lasagna", "yes"] {
+    _ = game.enter(line)
+    expect game.resolved() == [(:lasagna, :cleared)] and game.phase == :evening
+  }
+
+  thought = game.enter("think")
+  expect thought.contains("Jolene") and thought.contains("wooden beak")
+}
+
+test "any line but an answer is handled as if he hadn't been checking" {
+  var game = after_first_choices(), unchecked = after_first_choices()
+  _ = game.enter("so sorry about the taxi")
+  line = each("diary", "think", "help", "sleep", "quit", "1", "yes?", "sorry", "talk umbrella")
+  for typed in [line, "yes"] {
+    expect game.enter(typed) == unchecked.enter(typed)
+    expect game == unchecked
+  }
+}
+
+test "he doesn't check a line that can change nothing" {
+  var game = after_first_choices()
+  (earlier, line, answer) = each(
+    ("think", "I'm sorry I used your spoon", "It isn't about the spoon."),
+    ("think", "I'm sorry I watered your fern", "Sorry for what, exactly?"),
+    ("think", "can we talk about the spoon?", "It isn't about the spoon."),
+    ("ask taxi", "ask about the taxi and the lasagna", "One thing at a time"),
+    ("ask taxi", "can we talk about the taxi?", "We've done the taxi"),
+    ("ask taxi", "sorry taxi spoon fern", "We've done the taxi"),
+    ("sleep", "so sorry about the taxi", "You can talk this evening."),
+    ("ask bicycle", "so sorry about the taxi", "He snores"),
+  )
+  _ = game.enter(earlier)
+  before = game
+  expect game.enter(line).contains(answer)
+  expect game == before
+}
+
+test "he says back all that has happened, even what's resolved and the trifle" {
+  var game = after_first_choices()
+  _ = game.enter("ask taxi")
+  expect game.enter("sorry spoon fern lasagna taxi")
+    == checking("apologizing for the taxi, the lasagna and the spoon")
+  expect game.enter("ask about the fern and the umbrella") == checking("asking about the umbrella")
+}
+
+data LooseTurn { is_first: Bool, is_question: Bool, about: [DaysAgo; 2], is_meant: Bool }
+
+test "in any month, a loose line and a yes do what the plain line does, and a no does nothing" (
+  seed: Int,
+  turns: [LooseTurn; 28],
+) {
+  var game = Game.new(seed)
+  for day, turn in turns {
+    _ = game.enter(if turn.is_first { "1" } else { "2" })
+
+    // Early in the month, this wraps around to what hasn't happened.
+    names = turn.about.map(ago => game.deal.days[(day - ago).floor_mod(28)].thing.name)
+    line = if turn.is_question { "ask {names[0]}" } else { "sorry {names.join(" and ")}" }
+    before = game
+    var plain = copy game
+    answer = plain.enter(line)
+
+    reply = game.enter("please {line}")
+    if plain == before {
+      expect reply == answer and game == before
+    } else {
+      expect reply.ends_with("?\"\n[yes or no]")
+      expect (game.enter(if turn.is_meant { "yes" } else { "no" }) == answer) == turn.is_meant
+      expect game == if turn.is_meant { plain } else { before }
+    }
+
+    _ = game.enter("")
+  }
+}
