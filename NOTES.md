@@ -36,8 +36,8 @@ None.
 - He doesn't check a line that can change nothing: in the morning, after he has gone to bed, a
   question about several incidents, or a line that names only what's resolved, what hasn't happened
   or that evening's trifle.
-- A "yes" or a "no" is the whole line, with a plain line's leeway on case, spaces and one closing "."
-  or "!". With nothing to answer, it changes nothing.
+- A "yes" or a "no" is the whole line, with a plain line's leeway on case, spaces and one closing
+  "." or "!". With nothing to answer, it changes nothing.
 - "I’m sorry" is plain with either apostrophe. "Im sorry", "apologise", "&" and "and," are loose.
 - He hears names by word order and not by meaning, so "about the taxi, I'm sorry" names nothing. In
   a question, he hears every name that the line mentions.

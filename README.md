@@ -21,6 +21,7 @@ up. His wishes are dealt afresh for each game.
 | `1` or `2` | make the day's choice |
 | `ask about the taxi` | clear a slight that he hinted at, or set off his thanks for a kindness |
 | `sorry for the lasagna and the bicycle` | clear just those slights, even if he hasn't brought them up |
+| `yes`, `no` | answer him, when he checks what he heard |
 | `diary`, `diary taxi` | list what you did, or reread one day |
 | `think` | go over the hints that are still unexplained |
 | an empty line, or `sleep` | end the day |
@@ -29,8 +30,16 @@ up. His wishes are dealt afresh for each game.
 You can talk once the day's choice is made. He goes to bed if you ask about something that hasn't
 fallen, or apologize for something that he liked. That apology also spoils the kindness.
 
-Put the names after the "sorry", in the same sentence, and start a new sentence for anything else.
-He answers for each incident that he heard you name, so if he missed one, say it again more plainly.
+A plain line counts at once. Case, extra spaces and one closing `.` or `!` don't matter.
+- A plain apology is `sorry`, `I'm sorry`, `I am sorry`, `apologize` or `I apologize`, and then one
+  or more names. Each may be led by `for` or `about`, and then by `the` or `your`. Between them
+  comes a comma, `and`, or both: `I'm sorry for the taxi, the rug, and about your fern`.
+- A plain question is `ask`, then any of `Martin`, `about` and `the` in that order, and one name. It
+  may close with `?` instead.
+
+Other wording can be misheard, so he checks it first: "You're apologizing for the taxi?" It counts
+if your next line is just `yes` or `y`. `no`, `n` or an empty line drops it at no cost, and the
+evening goes on. Any other line drops it too, and is then handled as usual.
 
 ## What's proved
 
@@ -42,19 +51,27 @@ He answers for each incident that he heard you name, so if he missed one, say it
   pushes to the edge falls if that makes three or more, and otherwise nothing does.
 - The reply to any command has the hint for each incident that fell, and `think` collects the hint
   for each that's still unexplained. The hints' wording and their printing are only tested.
-- An apology changes no incident that it doesn't name. If he's listening, it clears, catches or
-  takes back each unresolved one that it does.
+- Talking changes an incident or sends him to bed only after a line that's read as plain, or a "yes"
+  to the names that he has just said back. That "yes" follows the same rules as a plain line with
+  those names, and works once. Which lines are read as plain, "yes" or "no" is only tested.
+- He checks a loose line just if it reaches something unresolved that he'll discuss, and says back
+  the names that have happened, in the diary's order. Neither depends on how he feels or what has
+  fallen. The check and turning it down change nothing else. Its wording is only tested.
+- An apology changes no incident that it doesn't name. If he's listening, a plain or confirmed one
+  clears, catches or takes back each unresolved one that it does.
 - A typed apology only names things that come after a "sorry" in the same sentence, and before any
   "but". A sentence with a question mark names nothing, unless it also has an "ask" or a "talk".
   The rest of reading a line is only tested: splitting it into words, telling an apology from a
   question, taking a list in full, and leaving out a refusal, a demand or a passing mention. It can
-  still mishear loose wording, and NOTES.md has examples.
-- If he's listening, a question about one thing that fell clears it or gets you thanked. Only thanks
-  reach other incidents: just the waiting kindnesses on related subjects, which the flood's list has
-  once each. No question lowers your score. Putting his answers into words is only tested.
+  still mishear loose wording, which is why he checks.
+- If he's listening, a plain or confirmed question about one thing that fell clears it or gets you
+  thanked. Only thanks reach other incidents: just the waiting kindnesses on related subjects, which
+  the flood's list has once each. No question lowers your score. Putting his answers into words is
+  only tested.
 - He listens from the day's choice until you sleep, quit or make a misstep, about anything but the
   trifle of that evening's outburst.
-- No other command changes the ledge, and `diary`, `think` and `help` change nothing at all.
+- No other command changes the ledge, and `diary`, `think` and `help` change nothing, apart from
+  dropping his check.
 - Warmth adds up each incident once, at the values in NOTES.md. The ending sorts each incident into
   the one list for its status. Printing those is only tested.
 - Nothing that you type crashes the game, short of running out of memory or a fault in the runtime's

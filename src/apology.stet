@@ -1,5 +1,5 @@
-// Works out what a typed apology names. To name too much can spoil a kindness for good, and to name
-// too little costs nothing, so wording that isn't recognized ends the list.
+// Works out what a typed apology names. A plain one names every item. For any other this is a
+// guess, which Martin checks, and wording that isn't recognized ends the list.
 import ./things { Thing }
 import ./words { Word, ends_phrase, is_name }
 

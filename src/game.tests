@@ -20,6 +20,11 @@ test "a day can't be skipped, and a mistyped line changes nothing" {
   expect reply.ends_with(text_of([game.prompt()]))
 }
 
+test "the help mentions his check" {
+  var game = Game.new(6)
+  expect game.enter("help").contains("yes or no        answer Martin, who checks")
+}
+
 test "a day's choice is only made once" {
   var game = Game.new(6)
   _ = game.enter("1")

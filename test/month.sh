@@ -14,6 +14,12 @@ grep -q 'Sorry for what, exactly' month.txt
 # That leaves 18 kindnesses, 2 waiting slights and 8 spoken ones: 18 - 2 - 16.
 grep -q '^Warmth: 0. You end as tenants' month.txt
 
+# A 10 MB list is checked if its last word makes it loose, and otherwise counts at once.
+list() { printf 'sorry '; yes 'taxi,' | head -n 2000000 | tr -d '\n'; echo "$1"; }
+{ echo 1; list 'taxi too'; list 'taxi'; } | "$PROGRAM" --seed 6 > list.txt
+test "$(grep -c "You're apologizing for the taxi?" list.txt)" = 1
+grep -q "You're sorry about the taxi? Oh." list.txt
+
 # The first scene has to arrive before anything is typed.
 mkfifo typed
 "$PROGRAM" --seed 6 < typed > live.txt &
