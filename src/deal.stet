@@ -7,9 +7,13 @@ import ./things { Subject, Thing }
 pub const day_count = 28
 const opening_days = 6
 
+// The news comes just before this day, counting from 1.
+pub const news_day = 15
+
 pub data Day { thing: Thing, menu: [Manner; 2] }
 
-pub data Deal { days: List<Day>, familiar_subjects: List<Subject> }
+// The familiar subjects are his first wishes. The news turns one subject's wish around.
+pub data Deal { days: List<Day>, familiar_subjects: List<Subject>, news: Subject }
 
 // There are 28 days, and no scene is played twice.
 pub spec fn Deal.is_full_month(self) -> Bool {
@@ -45,7 +49,13 @@ pub fn Deal.new(seed: Int) -> Deal {
 
   // With two or three of the five, it never pays to act the same way about everything.
   familiar_count = rng.between(2, 3)
-  Deal { days, familiar_subjects: rng.sample(Subject.all, familiar_count) }
+  familiar_subjects = rng.sample(Subject.all, familiar_count)
+
+  // This is drawn last, so that a seed deals the month that it did before there was any news.
+  late = order[news_day - 1..]
+  candidates = Subject.all.filter(subject => late.count(thing => thing.subject == subject) >= 3)
+  news = rng.choice(candidates) else panic("five subjects can't share 14 days with two each")
+  Deal { days, familiar_subjects, news }
 }
 
 // Slights and kindnesses push alike, so this doesn't depend on what the player will choose.
@@ -58,14 +68,24 @@ fn first_outburst(order: [Thing]) -> Thing? {
   none
 }
 
-pub fn Deal.wanted(self, subject: Subject) -> Manner {
-  if @familiar_subjects.has(subject) { :familiar } else { :polite }
+pub fn Deal.wanted(self, subject: Subject, is_after_news: Bool) -> Manner {
+  has_turned = is_after_news and subject == @news
+  if @familiar_subjects.has(subject) != has_turned { :familiar } else { :polite }
 }
 
+// This goes by the thing's own day and never by today, so a deed keeps the meaning that it had.
 pub fn Deal.feeling_about(self, thing: Thing, manner: Manner) -> Feeling {
-  claim (result == :kindness) == ((manner == :familiar) == @familiar_subjects.has(thing.subject))
+  spec suits_first_wish = (manner == :familiar) == @familiar_subjects.has(thing.subject)
+  claim if @is_full_month() {
+    every at, day in @days {
+      if day.thing == thing {
+        (result == :kindness) == (suits_first_wish != (at + 1 >= 15 and thing.subject == @news))
+      }
+    }
+  }
 
-  if manner == @wanted(thing.subject) { :kindness } else { :slight }
+  is_after_news = @days.find_where(day => day.thing == thing) is some(at) and at + 1 >= news_day
+  if manner == @wanted(thing.subject, is_after_news) { :kindness } else { :slight }
 }
 
 // Returns what the player must have chosen, for Martin to feel that way.

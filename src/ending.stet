@@ -97,7 +97,9 @@ pub fn narrate(ledge: Ledge, deal: Deal) -> List<Paragraph> {
     :prose("--- The first of March ---"),
     :prose(story(ending)),
     :prose("All he ever wanted was for you to:"),
-    :rows(Subject.all.map(subject => "* {wish(subject, deal.wanted(subject))}")),
+    :rows(
+      Subject.all.map(subject => "* {wish(subject, deal.wanted(subject, is_after_news: false))}")
+    ),
     :prose("Here is the ledge, with + for a kindness and - for a slight."),
     :prose("Still waiting ({sorted.waiting.size}):"),
     picture(sorted.waiting),

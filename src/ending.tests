@@ -14,7 +14,7 @@ test "the ending lists what he wanted on each subject" {
     wishes.push(if is_familiar { familiar } else { polite })
   }
 
-  expect narrate(Ledge.new(), Deal { days: [], familiar_subjects }).has(:rows(wishes))
+  expect narrate(Ledge.new(), Deal { days: [], familiar_subjects, news: :money }).has(:rows(wishes))
 }
 
 // Every incident is a kindness that was thanked, or else one that was taken back.

@@ -34,7 +34,7 @@ pub type Game {
   claim every trifle in @outburst_trifles { @ledge.remembers(trifle) }
   claim @outburst_trifles.size <= @ledge.incidents.size
   claim @said_back is none or @phase == :evening
-  // His wishes last all month, and the ledge is never swapped for one that has forgotten something.
+  // The deal lasts all month, and the ledge is never swapped for one that has forgotten something.
   claim every method {
     @deal == old @deal and only_moves_on(old @ledge.incidents, @ledge.incidents)
   }

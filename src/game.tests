@@ -1,6 +1,7 @@
 import ./command
 import ./ledge { Feeling, Outcome, Status }
 import ./page
+import ./things { Subject }
 
 fn text_of(paragraphs: [Paragraph]) -> Text {
   paragraphs
@@ -516,4 +517,50 @@ test "in any month, a loose line and a yes do what the plain line does, and a no
 
     _ = game.enter("")
   }
+}
+
+// The only subjects that the news can concern with seed 6.
+const possible_news: List<Subject> = [:ambitions, :company, :chores]
+
+// The evening of that day with seed 6, after choosing 1 each day and saying nothing.
+fn evening_of(day: Int, news: Subject) -> Game {
+  var game = Game { deal: Deal { ..Deal.new(6), news }, ledge: Ledge.new() }
+  _ = game.enter("1")
+  game.skip_to(day)
+  game
+}
+
+fn Game.skip_to(edit self, day: Int) {
+  while @day + 1 < day {
+    for line in ["sleep", "1"] { _ = @enter(line) }
+  }
+}
+
+// Returns the ending.
+fn Game.finish(edit self) -> Text {
+  @skip_to(28)
+  @enter("sleep")
+}
+
+test "the news changes the score, but not when things fall" {
+  (news, warmth) = each((Subject.ambitions, -23), (Subject.company, -11), (Subject.chores, -10))
+  var game = evening_of(1, news)
+  expect game.finish().contains("Warmth: {warmth}. ")
+  expect game.outburst_trifles == [5, 12, 17, 20, 23, 25].map(day => game.deal.days[day - 1].thing)
+}
+
+test "what you did before the news keeps its meaning" {
+  var game = evening_of(17, each(possible_news))
+  expect game.enter("ask loaf").contains("You reviewed it with your mouth full")
+  expect game.enter("ask thermometer").contains("I was damp, and I had to host")
+  expect game.enter("ask fern").contains("I remembered on the train")
+  expect text_of(game.read_diary([:fern])).ends_with("You water it.")
+}
+
+test "what you do after the news goes by his new wish" {
+  news = each(possible_news)
+  var game = evening_of(16, news)
+  _ = game.enter("sorry cupcake")
+  expect game.resolved() == [(:cupcake, if news == :company { :taken_back } else { :caught })]
+  expect text_of(game.read_diary([:cupcake])).ends_with("You burst in, singing.")
 }

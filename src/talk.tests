@@ -5,7 +5,7 @@ import ./things { Subject }
 fn wanting(manner: Manner, thing: Thing) -> Deal {
   familiar_subjects =
     Subject.all.filter(subject => (subject == thing.subject) == (manner == :familiar))
-  Deal { days: [], familiar_subjects }
+  Deal { days: [], familiar_subjects, news: thing.subject }
 }
 
 // Four more slights on its subject push the thing off.

@@ -11,8 +11,8 @@ set -e
 } | "$PROGRAM" --seed 6 > month.txt
 test "$(grep -c '^--- Day' month.txt)" = 28
 grep -q 'Sorry for what, exactly' month.txt
-# That leaves 18 kindnesses, 2 waiting slights and 8 spoken ones: 18 - 2 - 16.
-grep -q '^Warmth: 0. You end as tenants' month.txt
+# With the news about chores, that leaves 15 kindnesses, 4 waiting slights and 9 spoken ones.
+grep -q '^Warmth: -7. You end as strangers' month.txt
 
 # A 10 MB list is checked if its last word makes it loose, and otherwise counts at once.
 list() { printf 'sorry '; yes 'taxi,' | head -n 2000000 | tr -d '\n'; echo "$1"; }
