@@ -1,8 +1,8 @@
 // The day the lease is up: Martin's decision, and the first look at the ledge.
 import ./deal { Deal }
 import ./ledge { Incident, Ledge, edge }
+import ./news
 import ./page { Paragraph }
-import ./scenes/scene { Manner }
 import ./things { Subject }
 
 pub type Ending = strangers | tenants | friends | family
@@ -35,17 +35,10 @@ fn story(ending: Ending) -> Text {
   }
 }
 
-table wish(subject: Subject, manner: Manner) -> Str {
-  :belongings | :familiar => "treat his things as yours"
-  :belongings | :polite   => "leave his things alone"
-  :money      | :familiar => "stop counting"
-  :money      | :polite   => "settle up to the cent"
-  :ambitions  | :familiar => "tell him the truth"
-  :ambitions  | :polite   => "cheer him on"
-  :company    | :familiar => "come in without being asked"
-  :company    | :polite   => "let him be alone sometimes"
-  :chores     | :familiar => "pitch in"
-  :chores     | :polite   => "trust him with his own jobs"
+fn wish_row(deal: Deal, subject: Subject) -> Text {
+  before = news.wish(subject, deal.wanted(subject, is_after_news: false))
+  after = news.wish(subject, deal.wanted(subject, is_after_news: true))
+  if before == after { "* {before}" } else { "* {before}, but after the call, {after}" }
 }
 
 fn signed_name(incident: Incident) -> Text {
@@ -96,10 +89,10 @@ pub fn narrate(ledge: Ledge, deal: Deal) -> List<Paragraph> {
   [
     :prose("--- The first of March ---"),
     :prose(story(ending)),
+    :prose("The phone call was about {deal.news.name}. As Martin tells it:"),
+    news.told(deal),
     :prose("All he ever wanted was for you to:"),
-    :rows(
-      Subject.all.map(subject => "* {wish(subject, deal.wanted(subject, is_after_news: false))}")
-    ),
+    :rows(Subject.all.map(subject => wish_row(deal, subject))),
     :prose("Here is the ledge, with + for a kindness and - for a slight."),
     :prose("Still waiting ({sorted.waiting.size}):"),
     picture(sorted.waiting),

@@ -1,20 +1,29 @@
+import ./page
 import ./things { Thing }
 
-test "the ending lists what he wanted on each subject" {
+test "the ending lists what he wanted on each subject, and before and after on one" {
+  turned = each(Subject.all)
   var familiar_subjects = List<Subject>(), wishes = List<Text>()
   for (subject, familiar, polite) in [
-    (Subject.belongings, "* treat his things as yours", "* leave his things alone"),
-    (:money, "* stop counting", "* settle up to the cent"),
-    (:ambitions, "* tell him the truth", "* cheer him on"),
-    (:company, "* come in without being asked", "* let him be alone sometimes"),
-    (:chores, "* pitch in", "* trust him with his own jobs"),
+    (Subject.belongings, "treat his things as yours", "leave his things alone"),
+    (:money, "stop counting", "settle up to the cent"),
+    (:ambitions, "tell him the truth", "cheer him on"),
+    (:company, "come in without being asked", "let him be alone sometimes"),
+    (:chores, "pitch in", "trust him with his own jobs"),
   ] {
     is_familiar = each(true, false)
     if is_familiar { familiar_subjects.push(subject) }
-    wishes.push(if is_familiar { familiar } else { polite })
+    (first, opposite) = if is_familiar { (familiar, polite) } else { (polite, familiar) }
+    wishes.push(
+      "* {first}" + if subject == turned { ", but after the call, {opposite}" } else { "" }
+    )
   }
 
-  expect narrate(Ledge.new(), Deal { days: [], familiar_subjects, news: :money }).has(:rows(wishes))
+  deal = Deal { days: [], familiar_subjects, news: turned }
+  said = narrate(Ledge.new(), deal)
+  expect said.has(:rows(wishes)) and said.has(news.told(deal))
+  expect said.has(:prose("The phone call was about {turned.name}. As Martin tells it:"))
+  expect page.lines(said).all(line => line.size < 80)
 }
 
 // Every incident is a kindness that was thanked, or else one that was taken back.
