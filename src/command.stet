@@ -1,11 +1,11 @@
 // Works out what a typed line means.
 import ./apology
 import ./plain
-import ./things { Thing }
+import ./things { Subject, Thing }
 import ./words { Word, ends_phrase, is_name }
 
 // What Martin takes a line to mean.
-pub type Intent = ask(List<Thing>) | sorry(List<Thing>)
+pub type Intent = ask(List<Thing>) | sorry(List<Thing>) | guess(List<Subject>)
 
 pub type Command =
   | choose(Int)
@@ -41,7 +41,7 @@ pub fn parse(line: Str) -> Command {
     ["help"] => :help
     ["quit" | "exit"] => :quit
     else => {
-      intent = parse_speech(words.read(line)) else return :unknown
+      intent = parse_speech(words.read(line)) else parse_guess(lowered) else return :unknown
       if plain.is_plain(line) { :plain(intent) } else { :loose(intent) }
     }
   }
@@ -57,6 +57,11 @@ fn parse_speech(line: [Word]) -> Intent? {
   :ask(if declines(line[..verb], line[verb..]) { [] } else { things_in(line) })
 }
 
+// Only a line that's nothing else is a guess, so "I guess I'm sorry" is still an apology.
+fn parse_guess(lowered: Str) -> Intent? {
+  if has_word(lowered, "guess") { :guess(subjects_in(lowered)) } else { none }
+}
+
 // "Talk? I'm sorry about the lamp" does, but "ask if he's sorry about the lamp" doesn't.
 fn turns_to_apology(question: [Word]) -> Bool {
   before_name = question[..question.find_where(is_name) else question.size]
@@ -70,3 +75,12 @@ fn declines(lead: [Word], question: [Word]) -> Bool {
 }
 
 fn things_in(line: [Word]) -> List<Thing> { Thing.all.filter(thing => line.has(:name(thing))) }
+
+fn subjects_in(lowered: Str) -> List<Subject> {
+  Subject.all.filter(subject => has_word(lowered, subject.name))
+}
+
+// This splits bytes and not text, so that a dash or a curly quote ends a word too.
+fn has_word(lowered: Str, word: Str) -> Bool {
+  lowered.contains(word) and lowered.bytes.split_where(c => not c.is_letter()).has(word.bytes)
+}

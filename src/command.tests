@@ -309,3 +309,35 @@ test "a question counts unless you're declining to put it" {
     expect heard("{lead} {verb} about the taxi?") == :ask([:taxi])
   }
 }
+
+test "a plain guess has one subject, and a question's leeway" {
+  subject = each(Subject.all)
+  for line in ["guess {subject.name}", "  GUESS \t {subject.name.upper_ascii()}"] {
+    for mark in ["", " ", ".", "!", "?", " ? "] {
+      expect parse(line + mark) == :plain(:guess([subject]))
+    }
+
+    for mark in ["..", "??", "?!", ",", "…", " 2", " {subject.name}"] {
+      expect parse(line + mark) == :loose(:guess([subject]))
+    }
+  }
+}
+
+test "any other line with the word \"guess\" is a loose guess" {
+  (line, named): (Str, List<Subject>) = each(
+    ("I guess it's about money", [:money]),
+    ("guess about money", [:money]),
+    ("Money, I guess", [:money]),
+    ("my guess—“chores”", [:chores]),
+    ("guess chores company", [:company, :chores]),
+    ("guess", []),
+    ("guess taxi", []),
+    ("guess chore", []),
+    ("guess moneybags", []),
+  )
+  expect parse(line) == :loose(:guess(named))
+}
+
+expect parse(each("money", "guessing money", "guessmoney", "he guessed money")) == :unknown
+expect parse("I guess I'm sorry about the money") == :loose(:sorry([]))
+expect parse("I guess we should talk about the taxi") == :loose(:ask([:taxi]))

@@ -1,5 +1,6 @@
 // The day the lease is up: Martin's decision, and the first look at the ledge.
 import ./deal { Deal }
+import ./guesses { Guesses }
 import ./ledge { Incident, Ledge, edge }
 import ./news
 import ./page { Paragraph }
@@ -82,8 +83,17 @@ fn tally(ledge: Ledge) -> Tally {
   }
 }
 
-pub fn narrate(ledge: Ledge, deal: Deal) -> List<Paragraph> {
-  warmth = ledge.warmth()
+fn guessing(guesses: Guesses) -> Paragraph {
+  if not guesses.is_right {
+    return :prose("You never guessed it, which earned no warmth.")
+  }
+
+  attempt = if guesses.denied.is_empty() { "first" } else { "second" }
+  :prose("Your {attempt} guess was right, which earned {guesses.warmth()} warmth.")
+}
+
+pub fn narrate(ledge: Ledge, deal: Deal, guesses: Guesses) -> List<Paragraph> {
+  warmth = ledge.warmth() + guesses.warmth()
   ending = earned_by(warmth)
   sorted = tally(ledge)
   [
@@ -91,6 +101,7 @@ pub fn narrate(ledge: Ledge, deal: Deal) -> List<Paragraph> {
     :prose(story(ending)),
     :prose("The phone call was about {deal.news.name}. As Martin tells it:"),
     news.told(deal),
+    guessing(guesses),
     :prose("All he ever wanted was for you to:"),
     :rows(Subject.all.map(subject => wish_row(deal, subject))),
     :prose("Here is the ledge, with + for a kindness and - for a slight."),

@@ -20,7 +20,7 @@ test "the ending lists what he wanted on each subject, and before and after on o
   }
 
   deal = Deal { days: [], familiar_subjects, news: turned }
-  said = narrate(Ledge.new(), deal)
+  said = narrate(Ledge.new(), deal, Guesses.new())
   expect said.has(:rows(wishes)) and said.has(news.told(deal))
   expect said.has(:prose("The phone call was about {turned.name}. As Martin tells it:"))
   expect page.lines(said).all(line => line.size < 80)
@@ -43,7 +43,7 @@ test "each ending tells its own story" {
     (kindnesses(12, true), "Martin signs for another", "24. You end as friends (ending 3"),
     (kindnesses(18, true), "The lease is on the table", "36. You end as family (ending 4"),
   )
-  said = narrate(ledge, Deal.new(6))
+  said = narrate(ledge, Deal.new(6), Guesses.new())
   expect said[1] is :prose(text) and text.starts_with(opening)
   expect said.last() == :prose("Warmth: {verdict} of 4).")
 }

@@ -1,16 +1,18 @@
 // The month, as a value that takes one command at a time and returns what to print.
 import ./command { Command, Intent }
-import ./deal { Day, Deal, day_count }
+import ./deal { Day, Deal, day_count, news_day }
 import ./diary
 import ./ending
+import ./guesses { Guesses }
 import ./ledge {
   Incident, Ledge, fell, only_moves_on, was_apologized_for, were_asked_about, were_pushed,
 }
+import ./news
 import ./page { Paragraph }
 import ./scenes/catalog { scene_of }
 import ./speech
 import ./talk { Reply, remark }
-import ./things { Thing }
+import ./things { Subject, Thing }
 
 // Night comes early, when a misstep sends Martin to bed.
 pub type Phase = morning | evening | night | over
@@ -18,6 +20,7 @@ pub type Phase = morning | evening | night | over
 pub type Game {
   deal: Deal,
   ledge: Ledge,
+  guesses: Guesses = Guesses.new(),
   day: Int = 0,
   outburst_trifles: List<Thing> = [],
   said_back: Intent? = none,  // what he has just asked you to confirm
@@ -34,6 +37,7 @@ pub type Game {
   claim every trifle in @outburst_trifles { @ledge.remembers(trifle) }
   claim @outburst_trifles.size <= @ledge.incidents.size
   claim @said_back is none or @phase == :evening
+  claim if @said_back is some(:guess(named)) { @will_hear_guess(named) }
   // The deal lasts all month, and the ledge is never swapped for one that has forgotten something.
   claim every method {
     @deal == old @deal and only_moves_on(old @ledge.incidents, @ledge.incidents)
@@ -71,23 +75,42 @@ spec fn Game.will_discuss(self, thing: Thing) -> Bool {
   @phase == :evening and not (@outburst_trifles.has(thing) and @deal.days.get(@day)?.thing == thing)
 }
 
-// He goes to bed if you ask about something that hasn't fallen, or take back a kindness.
+// He hears two guesses at most, on the evenings from day 15, each of one subject that's still open.
+spec fn Game.will_hear_guess(self, named: [Subject]) -> Bool {
+  @day >= 14
+    and @phase == :evening
+    and not @guesses.is_right
+    and @guesses.denied.size < 2
+    and named is [subject]
+    and not @guesses.denied.has(subject)
+}
+
+// He goes to bed if you ask about something that hasn't fallen, take back a kindness or guess
+// wrong.
 spec fn Game.is_misstep(self, intent: Intent) -> Bool {
+  if intent is :guess(guessed) {
+    return @will_hear_guess(guessed) and not guessed.has(@deal.news)
+  }
+
   any past in @ledge.incidents {
     @will_discuss(past.thing) and match intent {
       :ask(named) => @remembered(named) == [past.thing] and past.status is :waiting(_)
       :sorry(named) =>
         named.has(past.thing) and past.feeling == :kindness and past.status is not :resolved(_)
+      :guess(_) => false
     }
   }
 }
 
-// The line reaches something that's unresolved. Neither his feelings nor what fell come into it.
+// The line reaches something that's unresolved, or is a guess that would count. His feelings, what
+// fell and the news don't come into it.
 spec fn Game.is_worth_checking(self, heard: Intent) -> Bool {
+  if heard is :guess(guessed) { return @will_hear_guess(guessed) }
   any past in @ledge.incidents {
     @will_discuss(past.thing) and past.status is not :resolved(_) and match heard {
       :ask(named) => @remembered(named) == [past.thing]
       :sorry(named) => named.has(past.thing)
+      :guess(_) => false
     }
   }
 }
@@ -97,6 +120,7 @@ spec fn Game.repeats(self, said: Intent, heard: Intent) -> Bool {
   match (said, heard) {
     (:ask(listed), :ask(named)) | (:sorry(listed), :sorry(named)) =>
       listed == @ledge.incidents.filter(past => named.has(past.thing)).map(past => past.thing)
+    (:guess(listed), :guess(named)) => listed == named
     else => false
   }
 }
@@ -191,6 +215,10 @@ pub fn Game.respond(edit self, command: Command) -> List<Paragraph> {
   said_back = @said_back.take()
   match command {
     :choose(number) => @choose(number)
+    :plain(:guess(named)) | :loose(:guess(named)) if @guess_refusal(named) is some(reason) => [
+      :prose(reason),
+      @prompt(),
+    ]
     :plain(_) | :loose(_) if @phase == :morning => [:prose("You can talk this evening."), @prompt()]
     :plain(_) | :loose(_) if @phase != :evening => [:prose("He snores, pointedly."), @prompt()]
     :loose(intent) if @could_change_anything(intent) => @say_back(intent)
@@ -212,6 +240,10 @@ pub fn Game.respond(edit self, command: Command) -> List<Paragraph> {
 
 fn Game.today(self) -> Day { @deal.days[@day] }
 
+fn Game.has_news_come(self) -> Bool { @day + 1 >= news_day }
+
+fn Game.has_guess_left(self) -> Bool { @has_news_come() and @guesses.has_one_left() }
+
 fn Game.scene(self) -> List<Paragraph> {
   thing = @today().thing
   [
@@ -230,6 +262,8 @@ fn Game.prompt(self) -> Paragraph {
       :rows(["1  {scene.choice(first).deed}", "2  {scene.choice(second).deed}"])
     }
     :evening if @said_back is not none => yes_or_no
+    :evening if @has_guess_left() =>
+      :prose("[ask NAME, sorry NAME, guess SUBJECT, or Enter to sleep]")
     :evening => :prose("[ask NAME, sorry NAME, or Enter to sleep]")
     :night | :over => :prose("[Martin has gone to bed early. Press Enter to sleep.]")
   }
@@ -272,6 +306,7 @@ fn Game.could_change_anything(self, intent: Intent) -> Bool {
   match intent {
     :ask(named) => @remembered(named) is [thing] and @is_open(thing)
     :sorry(named) => named.any(thing => @is_open(thing))
+    :guess(named) => @guess_refusal(named) is none
   }
 }
 
@@ -285,11 +320,12 @@ fn Game.in_diary_order(self, named: [Thing]) -> List<Thing> {
 }
 
 fn Game.say_back(edit self, heard: Intent) -> List<Paragraph> {
-  require @phase == :evening
+  require @phase == :evening and @could_change_anything(heard)
 
   intent: Intent = match heard {
     :ask(named) => :ask(@in_diary_order(named))
     :sorry(named) => :sorry(@in_diary_order(named))
+    :guess(_) => heard
   }
 
   @said_back = intent
@@ -316,13 +352,42 @@ fn Game.apologize(edit self, named: [Thing]) -> Reply {
   reply
 }
 
+// Says why a guess wouldn't count. It mustn't look at the news, since being refused is free.
+fn Game.guess_refusal(self, named: [Subject]) -> Text? {
+  claim (result is none) == @will_hear_guess(named)
+
+  if not @has_news_come() { return "There's nothing to guess yet." }
+  if @guesses.is_right { return "You've already guessed his news." }
+  if not @guesses.has_one_left() {
+    return "You've had your two guesses. He won't discuss it again."
+  }
+
+  if @phase == :morning {
+    return "You can talk this evening, and make your guess then."
+  }
+
+  if @phase != :evening {
+    return "He snores, pointedly. You can only guess while he's up."
+  }
+
+  match named {
+    [] => "A guess needs a subject: {news.subjects}."
+    [subject] if @guesses.denied.has(subject) =>
+      "\"I've already told you that it isn't about {subject.name},\" says Martin."
+    [_] => none
+    else => "\"One subject at a time,\" says Martin."
+  }
+}
+
 fn Game.hear(edit self, intent: Intent) -> List<Paragraph> {
   require @phase == :evening and @said_back is none
+  require intent is not :guess(_) or @could_change_anything(intent)
   claim if not (old self).could_change_anything(intent) { self == old self }
 
   reply = match intent {
     :ask(named) => @ask(named)
     :sorry(named) => @apologize(named)
+    :guess(named) => talk.guess(edit @guesses, @deal, named[0])
   }
 
   if reply.is_misstep { @phase = :night }
@@ -345,7 +410,7 @@ fn Game.sleep(edit self) -> List<Paragraph> {
   if @phase == :morning { return [:prose("Make the day's choice first."), @prompt()] }
   if @day + 1 == day_count {
     @phase = :over
-    return ending.narrate(@ledge, @deal)
+    return ending.narrate(@ledge, @deal, @guesses)
   }
 
   @day += 1

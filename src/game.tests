@@ -1,7 +1,6 @@
 import ./command
 import ./ledge { Feeling, Outcome, Status }
 import ./page
-import ./things { Subject }
 
 fn text_of(paragraphs: [Paragraph]) -> Text {
   paragraphs
@@ -258,7 +257,7 @@ test "thinking brings back just the hints that are still unexplained" {
 test "the ending shows each incident once, and adds them up" {
   var game = after_the_spoon()
   _ = game.enter("ask lasagna")
-  expect text_of(ending.narrate(game.ledge, game.deal)).ends_with("""
+  expect text_of(ending.narrate(game.ledge, game.deal, game.guesses)).ends_with("""
     Still waiting (2):
     | (-spoon)
     |
@@ -563,4 +562,138 @@ test "what you do after the news goes by his new wish" {
   _ = game.enter("sorry cupcake")
   expect game.resolved() == [(:cupcake, if news == :company { :taken_back } else { :caught })]
   expect text_of(game.read_diary([:cupcake])).ends_with("You burst in, singing.")
+}
+
+// The ending's score, against that of a month with no talk.
+fn Game.ends_warmer_by(edit self, extra: Int) -> Bool {
+  silent = match @deal.news {
+    :ambitions => -23
+    :company => -11
+    else => -10
+  }
+
+  @finish().contains("Warmth: {silent + extra}. ")
+}
+
+fn Game.refuses(edit self, line: Str, reason: Str) -> Bool {
+  before = self
+  @enter(line).contains(reason) and self == before
+}
+
+fn Game.tells_news(edit self, line: Str) -> Bool {
+  @enter(line).contains(text_of([news.told(@deal)])) and @phase == :evening
+}
+
+test "a guess before day 15 changes nothing" {
+  subject = each(possible_news)
+  var game = evening_of(14, subject)
+  expect game.refuses("guess {subject.name}", "nothing to guess yet")
+  expect game.enter("guess {subject.name}") == game.enter("guess money")
+}
+
+test "a right first guess gets the news, and is worth 4 once" {
+  subject = each(possible_news)
+  var game = evening_of(15, subject)
+  before = game
+  expect game.tells_news("Guess {subject.name}?")
+  expect game.read_diary([]) == before.read_diary([]) and game.ledge == before.ledge
+  for again in [subject, :money] { expect game.refuses("guess {again.name}", "already guessed") }
+  expect game.ends_warmer_by(4)
+}
+
+test "with the news, he says what he wants now" {
+  (subject, wish) = each(
+    (Subject.ambitions, "tell him the truth"),
+    (Subject.company, "come in without being asked"),
+    (Subject.chores, "trust him with his own jobs"),
+  )
+  var game = evening_of(15, subject)
+  expect game.enter("guess {subject.name}").contains("now he wants you to {wish}.")
+}
+
+test "a wrong guess sends him to bed, and a right second one is worth 2" {
+  subject = each(possible_news)
+  var game = evening_of(15, subject)
+  expect game.enter("guess money").contains("It isn't about money") and game.phase == :night
+  expect game.refuses("guess {subject.name}", "only guess while he's up")
+
+  _ = game.enter("")
+  expect game.refuses("guess {subject.name}", "this evening")
+  _ = game.enter("1")
+  expect game.refuses("guess money", "already told you that it isn't about money")
+  expect game.refuses("guess company chores", "One subject at a time")
+  expect game.refuses("guess", "belongings, money, ambitions, company or chores")
+  expect game.tells_news("guess {subject.name}")
+  expect game.ends_warmer_by(2)
+}
+
+test "after two wrong guesses he won't discuss it, and they cost no warmth" {
+  subject = each(possible_news)
+  var game = evening_of(15, subject)
+  _ = game.enter("guess money")
+  game.skip_to(16)
+  expect game.enter("guess belongings").contains("won't discuss it again") and game.phase == :night
+  game.skip_to(17)
+  expect game.refuses("guess {subject.name}", "You've had your two guesses.")
+  expect game.ends_warmer_by(0)
+}
+
+// Says one line each evening from day 15, and goes on to the evening after the last.
+fn after_guessing(lines: [Str]) -> Game {
+  var game = evening_of(15, :chores)
+  for at, line in lines {
+    _ = game.enter(line)
+    game.skip_to(16 + at)
+  }
+
+  game
+}
+
+test "the prompt offers a guess while you have one left" {
+  (game, is_offered) = each(
+    (evening_of(14, :chores), false),
+    (evening_of(15, :chores), true),
+    (evening_of(28, :chores), true),
+    (after_guessing(["guess money"]), true),
+    (after_guessing(["guess chores"]), false),
+    (after_guessing(["guess money", "guess company"]), false),
+  )
+  expect text_of([game.prompt()]).contains("guess SUBJECT") == is_offered
+}
+
+test "the ending tells the news, and what your guess earned" {
+  (lines, verdict): (List<Str>, Str) = each(
+    ([], "You never guessed it, which earned no warmth."),
+    (["guess money", "guess company"], "You never guessed it, which earned no warmth."),
+    (["guess chores"], "Your first guess was right, which earned 4 warmth."),
+    (["guess money", "guess chores"], "Your second guess was right, which earned 2 warmth."),
+  )
+  var game = after_guessing(lines)
+  expect game.finish().contains("however it looks.\"\n{verdict}")
+}
+
+test "he checks a loose guess, and only a yes uses it" {
+  subject = each(possible_news)
+  var game = evening_of(15, subject)
+  expect game.enter("I guess it's about money") == "\"You think it's about money?\"\n[yes or no]"
+  _ = game.enter(each("no", "", "think"))
+  expect game == evening_of(15, subject)
+
+  _ = game.enter("my guess is {subject.name}")
+  expect game.tells_news("yes")
+  expect game.refuses("yes", "isn't waiting")
+  expect game.refuses("I guess I'm sorry about the money", "Sorry for what, exactly?")
+  expect game.ends_warmer_by(4)
+}
+
+test "he doesn't check a guess that wouldn't count" {
+  var game = each(
+    evening_of(14, :chores),
+    after_guessing(["guess money"]),
+    after_guessing(["guess chores"]),
+    after_guessing(["guess belongings", "guess company"]),
+  )
+  before = game
+  expect game.enter("I guess it's money") == game.enter("guess money")
+  expect game == before
 }

@@ -4,6 +4,8 @@ import ./page { Paragraph }
 import ./scenes/scene { Manner }
 import ./things { Subject }
 
+pub const subjects = "belongings, money, ambitions, company or chores"
+
 pub table wish(subject: Subject, manner: Manner) -> Str {
   :belongings | :familiar => "treat his things as yours"
   :belongings | :polite   => "leave his things alone"

@@ -1,15 +1,18 @@
-// The few forms of a question or an apology that can't be misheard. Any other wording is loose.
-import ./things { Thing }
+// The few forms of a question, an apology or a guess that can't be misheard. Any other is loose.
+import ./things { Subject, Thing }
 
 const apology_openings: List<Text> = [
   "sorry ", "i'm sorry ", "i’m sorry ", "i am sorry ", "apologize ", "i apologize ",
 ]
 
 pub fn is_plain(line: Str) -> Bool {
-  if line.trim().strip_suffix("?") is some(question) { return is_question(tidy(question)) }
+  if line.trim().strip_suffix("?") is some(unmarked) {
+    question = tidy(unmarked)
+    return is_question(question) or is_guess(question)
+  }
 
   text = tidy(without_closing_mark(line))
-  is_question(text) or is_apology(text)
+  is_question(text) or is_guess(text) or is_apology(text)
 }
 
 pub fn without_closing_mark(line: Str) -> Str {
@@ -26,6 +29,10 @@ fn is_question(text: Str) -> Bool {
   rest = text.strip_prefix("ask ") else return false
   name = rest.trim_prefix("martin ").trim_prefix("about ").trim_prefix("the ")
   Thing.from_name(name) is not none
+}
+
+fn is_guess(text: Str) -> Bool {
+  text.strip_prefix("guess ") is some(name) and Subject.from_name(name) is not none
 }
 
 fn is_apology(text: Str) -> Bool {

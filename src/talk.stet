@@ -1,11 +1,13 @@
-// The evening's conversation: what Martin says to a question or an apology.
+// The evening's conversation: what Martin says to a question, an apology or a guess.
 import ./command { Intent }
 import ./deal { Deal }
+import ./guesses { Guesses }
 import ./ledge { Feeling, Ledge, Outcome }
+import ./news
 import ./page { Paragraph }
 import ./scenes/catalog { scene_of }
 import ./speech { in_turn }
-import ./things { Thing }
+import ./things { Subject, Thing }
 
 // After a misstep, he won't talk any more that evening.
 pub data Reply { said: List<Paragraph>, is_misstep: Bool = false }
@@ -38,6 +40,8 @@ pub fn say_back(intent: Intent) -> Paragraph {
   match intent {
     :ask(named) => :prose("\"You're asking about {listed(named)}?\"")
     :sorry(named) => :prose("\"You're apologizing for {listed(named)}?\"")
+    :guess(named) =>
+      :prose("\"You think it's about {named.map(subject => subject.name).join(" and ")}?\"")
   }
 }
 
@@ -121,5 +125,25 @@ pub fn apologize(edit ledge: Ledge, deal: Deal, named: [Thing]) -> Reply {
       incident => Paragraph.prose(apology_answer(deal, incident.thing, incident.apology_outcome()))
     ),
     is_misstep: addressed.any(incident => incident.apology_outcome() == :taken_back),
+  }
+}
+
+pub fn guess(edit guesses: Guesses, deal: Deal, subject: Subject) -> Reply {
+  guesses.make(subject, deal.news)
+  if guesses.is_right {
+    wish = news.wish(subject, deal.wanted(subject, is_after_news: true))
+    return Reply {
+      said: [
+        :prose("Martin sits down. \"How did you know?\""),
+        news.told(deal),
+        :prose("So now he wants you to {wish}. He looks like himself again."),
+      ],
+    }
+  }
+
+  parting = if guesses.has_one_left() { "Good night." } else { "And I won't discuss it again." }
+  Reply {
+    said: [:prose("\"It isn't about {subject.name},\" says Martin. \"{parting}\"")],
+    is_misstep: true,
   }
 }
