@@ -172,7 +172,12 @@ pub fn Game.respond(edit self, command: Command) -> List<Paragraph> {
     }
     some(:ask(named))
       if (old self).remembered(named) is [thing] and (old self).will_discuss(thing) =>
-        were_asked_about(before, @ledge.incidents, thing)
+        were_asked_about(
+          before,
+          @ledge.incidents,
+          thing,
+          can_flood: old @day < 14 or old @guesses.is_right,
+        )
     some(:sorry(named)) => @ledge.incidents.size == before.size and every i, was in before {
       if named.has(was.thing) and (old self).will_discuss(was.thing) {
         was_apologized_for(was, @ledge.incidents[i])
@@ -242,15 +247,15 @@ fn Game.today(self) -> Day { @deal.days[@day] }
 
 fn Game.has_news_come(self) -> Bool { @day + 1 >= news_day }
 
+fn Game.is_preoccupied(self) -> Bool { @has_news_come() and not @guesses.is_right }
+
 fn Game.has_guess_left(self) -> Bool { @has_news_come() and @guesses.has_one_left() }
 
 fn Game.scene(self) -> List<Paragraph> {
   thing = @today().thing
-  [
-    :prose("--- Day {@day + 1} of {day_count}: the {thing.name} ---"),
-    :prose(scene_of(thing).setup),
-    @prompt(),
-  ]
+  var said: List<Paragraph> = [:prose("--- Day {@day + 1} of {day_count}: the {thing.name} ---")]
+  if @day + 1 == news_day { said.extend(news.notice) }
+  said + [:prose(scene_of(thing).setup), @prompt()]
 }
 
 // Says what the game is waiting for.
@@ -336,7 +341,7 @@ fn Game.ask(edit self, named: [Thing]) -> Reply {
   match @remembered(named) {
     [] => remark("\"About what?\" says Martin. Your diary has the names to use.")
     [thing] if @is_tonights_trifle(thing) => Reply { said: [not_about(thing)] }
-    [thing] => talk.ask(edit @ledge, @deal, thing)
+    [thing] => talk.ask(edit @ledge, @deal, thing, can_flood: not @is_preoccupied())
     else => remark("\"One thing at a time,\" says Martin, of all people.")
   }
 }

@@ -697,3 +697,47 @@ test "he doesn't check a guess that wouldn't count" {
   expect game.enter("I guess it's money") == game.enter("guess money")
   expect game == before
 }
+
+fn Game.thanked(self) -> List<Thing> {
+  @resolved().filter_map(((thing, outcome)) => if outcome == :thanked { thing } else { none })
+}
+
+test "floods stop on day 15, and come back with a right guess" {
+  subject = each(possible_news)
+  var game = evening_of(14, subject)
+  _ = game.enter("ask taxi")
+  expect game.thanked() == [:taxi, :rug, :sweater]
+
+  game = evening_of(15, subject)
+  expect not game.enter("ask taxi").contains("And the")
+  expect game.thanked() == [:taxi]
+
+  for line in ["guess {subject.name}", "ask taxi"] { _ = game.enter(line) }
+  expect game.thanked() == [:taxi]
+  _ = game.enter("ask umbrella")
+  expect game.thanked() == [:taxi, :umbrella, :fern, :rug, :faucet, :sweater]
+}
+
+test "wrong guesses don't bring floods back" {
+  var game = after_guessing(["guess money", "guess company"].first_items(each(1, 2)))
+  _ = game.enter("ask umbrella")
+  expect game.thanked() == [:umbrella]
+}
+
+test "day 15 opens with the same notice in every month, and no other day does" (seed: Int) {
+  var game = Game.new(seed)
+  for day in 2..=28 {
+    _ = game.enter("1")
+    morning = game.respond(:sleep)
+    expect morning[1..morning.size - 2] == if day == 15 { news.notice } else { [] }
+  }
+}
+
+test "the notice explains the call, the floods and the guesses" {
+  notice = text_of(news.notice)
+  for words in ["phone call", "turned around", "floods of gratitude", "two guesses"] {
+    expect notice.contains(words)
+  }
+
+  expect Subject.all.all(subject => notice.contains(subject.name))
+}

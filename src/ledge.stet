@@ -165,9 +165,15 @@ fn Incident.is_swept_by(self, thanked: Thing) -> Bool {
   @feeling == :kindness and @status is :waiting(_) and @thing.subject.is_related_to(thanked.subject)
 }
 
-// A slight that fell is cleared. A kindness that fell is thanked, with the related ones that wait.
-pub spec fn were_asked_about(before: [Incident], after: [Incident], thing: Thing) -> Bool {
-  is_flood = any was in before {
+// A slight that fell is cleared. A kindness that fell is thanked, and in a flood so are the related
+// ones that wait.
+pub spec fn were_asked_about(
+  before: [Incident],
+  after: [Incident],
+  thing: Thing,
+  can_flood: Bool,
+) -> Bool {
+  is_flood = can_flood and any was in before {
     was.thing == thing and was.feeling == :kindness and was.status is :spoken(_)
   }
 
@@ -183,9 +189,9 @@ pub spec fn were_asked_about(before: [Incident], after: [Incident], thing: Thing
 }
 
 // He only opens up about what has fallen.
-pub fn Ledge.ask(edit self, thing: Thing) -> Answer {
+pub fn Ledge.ask(edit self, thing: Thing, can_flood: Bool = true) -> Answer {
   require @remembers(thing)
-  claim were_asked_about(old @incidents, @incidents, thing)
+  claim were_asked_about(old @incidents, @incidents, thing, can_flood)
   claim @incidents.size == (old @incidents).size
   claim every i, was in old @incidents {
     if was.thing == thing {
@@ -230,6 +236,10 @@ pub fn Ledge.ask(edit self, thing: Thing) -> Answer {
     (:spoken(_), :slight) => {
       @incidents[at].status = :resolved(:cleared)
       :confession
+    }
+    (:spoken(_), :kindness) if not can_flood => {
+      @incidents[at].status = :resolved(:thanked)
+      :gratitude([])
     }
     (:spoken(_), :kindness) => {
       swept = @incidents.filter(incident => incident.is_swept_by(thing))

@@ -88,3 +88,9 @@ test "warmth rises for a slight cleared or caught, and falls for a kindness take
   ledge.apologize([thing])
   expect ledge.warmth() == warmth
 }
+
+test "without a flood, thanks resolve only the kindness that you asked about" {
+  var ledge = after_an_outburst()
+  expect ledge.ask(:sweater, can_flood: false) == :gratitude([])
+  expect ledge.changes() == [(:sweater, :resolved(:thanked))]
+}

@@ -6,6 +6,20 @@ import ./things { Subject }
 
 pub const subjects = "belongings, money, ambitions, company or chores"
 
+// It's a constant, so it can't give the subject away.
+pub const notice: List<Paragraph> = [
+  :prose("""
+    Last night Martin took a phone call, in the bathroom, with the tap running. He says that it was
+    nothing. But one of his wishes has turned around, and until you guess which, he's too
+    preoccupied for floods of gratitude.
+    """),
+  :prose("""
+    It's about {subjects}. You have two guesses: on any evening, type "guess" and one subject. If
+    you're right, he'll tell you the news, which is worth 4 warmth on your first guess or 2 on your
+    second. If you're wrong, he'll go to bed.
+    """),
+]
+
 pub table wish(subject: Subject, manner: Manner) -> Str {
   :belongings | :familiar => "treat his things as yours"
   :belongings | :polite   => "leave his things alone"
