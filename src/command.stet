@@ -5,7 +5,7 @@ import ./things { Subject, Thing }
 import ./words { Word, ends_phrase, is_name }
 
 // What Martin takes a line to mean.
-pub type Intent = ask(List<Thing>) | sorry(List<Thing>) | guess(List<Subject>)
+pub type Intent = ask(List<Thing>, List<Subject>) | sorry(List<Thing>) | guess(List<Subject>)
 
 pub type Command =
   | choose(Int)
@@ -41,20 +41,22 @@ pub fn parse(line: Str) -> Command {
     ["help"] => :help
     ["quit" | "exit"] => :quit
     else => {
-      intent = parse_speech(words.read(line)) else parse_guess(lowered) else return :unknown
+      intent =
+        parse_speech(lowered, words.read(line)) else parse_guess(lowered) else return :unknown
       if plain.is_plain(line) { :plain(intent) } else { :loose(intent) }
     }
   }
 }
 
 // The first verb decides what the line is, unless it only leads up to an apology.
-fn parse_speech(line: [Word]) -> Intent? {
+fn parse_speech(lowered: Str, line: [Word]) -> Intent? {
   verb = try line.find_where(word => word is :question | :apology)
   if line[verb] == :apology or turns_to_apology(line[verb..]) {
     return :sorry(apology.named_by(line))
   }
 
-  :ask(if declines(line[..verb], line[verb..]) { [] } else { things_in(line) })
+  if declines(line[..verb], line[verb..]) { return :ask([], []) }
+  :ask(things_in(line), subjects_in(lowered))
 }
 
 // Only a line that's nothing else is a guess, so "I guess I'm sorry" is still an apology.

@@ -26,7 +26,7 @@ fn heard(line: Str) -> Intent {
 
 test "a plain line names every item" {
   for line in forms.questions("taxi") {
-    for mark in ["", ".", "!", "?"] { expect parse(line + mark) == :plain(:ask([:taxi])) }
+    for mark in ["", ".", "!", "?"] { expect parse(line + mark) == :plain(:ask([:taxi], [])) }
   }
 
   names = ["fern", "taxi", "spoon"].first_items(each(1..=3))
@@ -44,11 +44,11 @@ test "a plain apology can list everything, and repeat itself" {
 }
 
 expect parse("sorry lasagna taxi") == :loose(:sorry([:lasagna, :taxi]))
-expect parse("can we talk about the taxi?") == :loose(:ask([:taxi]))
+expect parse("can we talk about the taxi?") == :loose(:ask([:taxi], []))
 
-expect heard("ask fern") == :ask([:fern])
-expect heard("Martin, can we talk about the FERN?") == :ask([:fern])
-expect heard("ask if he's sorry about the lamp") == :ask([:lamp])
+expect heard("ask fern") == :ask([:fern], [])
+expect heard("Martin, can we talk about the FERN?") == :ask([:fern], [])
+expect heard("ask if he's sorry about the lamp") == :ask([:lamp], [])
 
 test "an apology names whole words, once each" {
   expect heard("I'm sorry about the lamp, the fern and the lamp.") == :sorry([:lamp, :fern])
@@ -90,7 +90,7 @@ test "an apology can be put in many ways" {
 
 test "every thing can be named, alone or with any other" {
   for first in Thing.all {
-    expect heard("ask about the {first.name}") == :ask([first])
+    expect heard("ask about the {first.name}") == :ask([first], [])
     expect parse("diary {first.name}") == :diary([first])
     for second in Thing.all {
       both = Thing.all.filter(thing => thing == first or thing == second)
@@ -298,15 +298,15 @@ test "a sentence that names nothing doesn't change the apology after it" {
 test "a question counts unless you're declining to put it" {
   verb = each("ask", "talk")
   for lead in ["", "I want to", "no, let's", "It's not that. Let's", "I don't get it, so"] {
-    expect heard("{lead} {verb} about the taxi") == :ask([:taxi])
+    expect heard("{lead} {verb} about the taxi") == :ask([:taxi], [])
   }
 
   for lead in ["I won't", "I don't want to", "I refuse to", "let's not", "don't", "I'll never"] {
-    expect heard("{lead} {verb} about the taxi{each("", ". Okay?", ", sorry")}") == :ask([])
+    expect heard("{lead} {verb} about the taxi{each("", ". Okay?", ", sorry")}") == :ask([], [])
   }
 
   for lead in ["can't we", "why won't you"] {
-    expect heard("{lead} {verb} about the taxi?") == :ask([:taxi])
+    expect heard("{lead} {verb} about the taxi?") == :ask([:taxi], [])
   }
 }
 
@@ -340,4 +340,8 @@ test "any other line with the word \"guess\" is a loose guess" {
 
 expect parse(each("money", "guessing money", "guessmoney", "he guessed money")) == :unknown
 expect parse("I guess I'm sorry about the money") == :loose(:sorry([]))
-expect parse("I guess we should talk about the taxi") == :loose(:ask([:taxi]))
+expect parse("I guess we should talk about the taxi") == :loose(:ask([:taxi], []))
+
+expect parse("ask about money") == :loose(:ask([], [:money]))
+expect heard("I guess we should talk about chores and the fern") == :ask([:fern], [:chores])
+expect heard("I won't ask about money") == :ask([], [])

@@ -94,7 +94,7 @@ spec fn Game.is_misstep(self, intent: Intent) -> Bool {
 
   any past in @ledge.incidents {
     @will_discuss(past.thing) and match intent {
-      :ask(named) => @remembered(named) == [past.thing] and past.status is :waiting(_)
+      :ask(named, _) => @remembered(named) == [past.thing] and past.status is :waiting(_)
       :sorry(named) =>
         named.has(past.thing) and past.feeling == :kindness and past.status is not :resolved(_)
       :guess(_) => false
@@ -108,7 +108,7 @@ spec fn Game.is_worth_checking(self, heard: Intent) -> Bool {
   if heard is :guess(guessed) { return @will_hear_guess(guessed) }
   any past in @ledge.incidents {
     @will_discuss(past.thing) and past.status is not :resolved(_) and match heard {
-      :ask(named) => @remembered(named) == [past.thing]
+      :ask(named, _) => @remembered(named) == [past.thing]
       :sorry(named) => named.has(past.thing)
       :guess(_) => false
     }
@@ -118,7 +118,7 @@ spec fn Game.is_worth_checking(self, heard: Intent) -> Bool {
 // It's the same kind of line, with the names that have happened, in the diary's order.
 spec fn Game.repeats(self, said: Intent, heard: Intent) -> Bool {
   match (said, heard) {
-    (:ask(listed), :ask(named)) | (:sorry(listed), :sorry(named)) =>
+    (:ask(listed, _), :ask(named, _)) | (:sorry(listed), :sorry(named)) =>
       listed == @ledge.incidents.filter(past => named.has(past.thing)).map(past => past.thing)
     (:guess(listed), :guess(named)) => listed == named
     else => false
@@ -170,7 +170,7 @@ pub fn Game.respond(edit self, command: Command) -> List<Paragraph> {
       were_pushed(before, @ledge.incidents, today.thing)
         and @ledge.incidents.last() == Incident { thing: today.thing, feeling }
     }
-    some(:ask(named))
+    some(:ask(named, _))
       if (old self).remembered(named) is [thing] and (old self).will_discuss(thing) =>
         were_asked_about(
           before,
@@ -189,7 +189,7 @@ pub fn Game.respond(edit self, command: Command) -> List<Paragraph> {
   }
 
   // It never hurts to ask, and it costs nothing to look back or to turn down his check.
-  claim if meant is some(:ask(_)) { @ledge.warmth() >= (old @ledge).warmth() }
+  claim if meant is some(:ask(_, _)) { @ledge.warmth() >= (old @ledge).warmth() }
   claim if command == :yes and meant is none { self == old self }
   spec declines = command == :no or (command == :blank and old @said_back is not none)
   claim if declines or command is :diary(_) | :think | :help | :unknown {
@@ -309,7 +309,7 @@ fn Game.remembered(self, named: [Thing]) -> List<Thing> {
 // This goes only by what the player can see, so that a check gives nothing away.
 fn Game.could_change_anything(self, intent: Intent) -> Bool {
   match intent {
-    :ask(named) => @remembered(named) is [thing] and @is_open(thing)
+    :ask(named, _) => @remembered(named) is [thing] and @is_open(thing)
     :sorry(named) => named.any(thing => @is_open(thing))
     :guess(named) => @guess_refusal(named) is none
   }
@@ -328,7 +328,7 @@ fn Game.say_back(edit self, heard: Intent) -> List<Paragraph> {
   require @phase == :evening and @could_change_anything(heard)
 
   intent: Intent = match heard {
-    :ask(named) => :ask(@in_diary_order(named))
+    :ask(named, _) => :ask(@in_diary_order(named), [])
     :sorry(named) => :sorry(@in_diary_order(named))
     :guess(_) => heard
   }
@@ -337,8 +337,10 @@ fn Game.say_back(edit self, heard: Intent) -> List<Paragraph> {
   [talk.say_back(intent), @prompt()]
 }
 
-fn Game.ask(edit self, named: [Thing]) -> Reply {
+fn Game.ask(edit self, named: [Thing], subjects: [Subject]) -> Reply {
   match @remembered(named) {
+    [] if not subjects.is_empty() and @has_guess_left() =>
+      remark("\"What about it?\" says Martin. To guess his news, type \"guess\" and one subject.")
     [] => remark("\"About what?\" says Martin. Your diary has the names to use.")
     [thing] if @is_tonights_trifle(thing) => Reply { said: [not_about(thing)] }
     [thing] => talk.ask(edit @ledge, @deal, thing, can_flood: not @is_preoccupied())
@@ -390,7 +392,7 @@ fn Game.hear(edit self, intent: Intent) -> List<Paragraph> {
   claim if not (old self).could_change_anything(intent) { self == old self }
 
   reply = match intent {
-    :ask(named) => @ask(named)
+    :ask(named, subjects) => @ask(named, subjects)
     :sorry(named) => @apologize(named)
     :guess(named) => talk.guess(edit @guesses, @deal, named[0])
   }

@@ -741,3 +741,25 @@ test "the notice explains the call, the floods and the guesses" {
 
   expect Subject.all.all(subject => notice.contains(subject.name))
 }
+
+const pointer = "type \"guess\""
+
+test "a question about a subject is free, and points to guessing" {
+  var game = evening_of(15, each(possible_news))
+  line = each("ask about money", "ask chores", "talk company or chores", "ask about money, freezer")
+  expect game.refuses(line, pointer)
+}
+
+test "a question doesn't point to guessing unless you could guess, and it has only a subject" {
+  var game = evening_of(14, :chores)
+  expect game.refuses("ask about money", "About what?")
+
+  game = each(after_guessing(["guess chores"]), after_guessing(["guess money", "guess company"]))
+  expect game.refuses("ask about money", "About what?")
+
+  game = evening_of(15, :chores)
+  expect game.refuses("ask about it", "About what?")
+  expect game.enter("ask about the taxi money") == checking("asking about the taxi")
+  _ = game.enter("guess money")
+  expect game.refuses("ask about chores", "He snores")
+}

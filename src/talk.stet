@@ -38,7 +38,7 @@ const afterthoughts: List<Text> = ["And the", "Oh, and the", "Not to mention the
 // He's given only the names, so his words can't depend on how he feels or on what has fallen.
 pub fn say_back(intent: Intent) -> Paragraph {
   match intent {
-    :ask(named) => :prose("\"You're asking about {listed(named)}?\"")
+    :ask(named, _) => :prose("\"You're asking about {listed(named)}?\"")
     :sorry(named) => :prose("\"You're apologizing for {listed(named)}?\"")
     :guess(named) =>
       :prose("\"You think it's about {named.map(subject => subject.name).join(" and ")}?\"")
