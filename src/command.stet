@@ -13,7 +13,7 @@ pub type Command =
   | loose(Intent)  // he may have misheard
   | yes
   | no
-  | diary(List<Thing>)
+  | diary(List<Thing>, List<Subject>)
   | think
   | blank
   | sleep
@@ -36,7 +36,7 @@ pub fn parse(line: Str) -> Command {
     ["sleep" | "bed" | "next" | "goodnight"] | ["go", "to", "sleep" | "bed"] => :sleep
     _ if plain.without_closing_mark(lowered) is "yes" | "y" => :yes
     _ if plain.without_closing_mark(lowered) is "no" | "n" => :no
-    ["diary", ..] => :diary(things_in(words.read(line)))
+    ["diary", ..] => :diary(things_in(words.read(line)), subjects_in(lowered))
     ["think"] => :think
     ["help"] => :help
     ["quit" | "exit"] => :quit

@@ -91,7 +91,7 @@ test "an apology can be put in many ways" {
 test "every thing can be named, alone or with any other" {
   for first in Thing.all {
     expect heard("ask about the {first.name}") == :ask([first], [])
-    expect parse("diary {first.name}") == :diary([first])
+    expect parse("diary {first.name}") == :diary([first], [])
     for second in Thing.all {
       both = Thing.all.filter(thing => thing == first or thing == second)
       expect heard("sorry for the {first.name} and the {second.name}") == :sorry(both)

@@ -1,9 +1,10 @@
 // What the player has seen and heard, to look back on. It gives away nothing else.
-import ./deal { Deal }
+import ./deal { Deal, news_day }
 import ./ledge { Incident, Ledge, Outcome }
 import ./page { Paragraph }
 import ./scenes/catalog { scene_of }
 import ./speech
+import ./things { Subject }
 
 table label(outcome: Outcome) -> Str {
   :cleared    => "cleared"
@@ -36,6 +37,30 @@ pub fn index(ledge: Ledge, deal: Deal) -> Paragraph {
   }
 
   :rows(rows)
+}
+
+// One subject's days, to compare before and after the news.
+pub fn about(subject: Subject, ledge: Ledge, deal: Deal, has_news_come: Bool) -> List<Paragraph> {
+  var before = List<Text>(), after = List<Text>()
+  for at, incident in ledge.incidents {
+    if incident.thing.subject != subject { continue }
+    edit rows = if at + 1 < news_day { before } else { after }
+    rows.push(full_row(deal, incident, at + 1))
+  }
+
+  if before.is_empty() and after.is_empty() {
+    return [:prose("There's nothing yet about {subject.name}.")]
+  }
+
+  if has_news_come { before.push("--- the phone call ---") }
+  [:prose("About {subject.name}:"), :rows(before + after)]
+}
+
+// The names' column is narrower than the index's, so that the longest row still fits a terminal.
+fn full_row(deal: Deal, incident: Incident, day: Int) -> Text {
+  number = "{day}"
+  row = "{number.pad_start(2)}  {incident.thing.name.pad_end(9)} {deed(deal, incident)}"
+  if incident.status is :resolved(outcome) { "{row} ({label(outcome)})" } else { row }
 }
 
 pub fn entry(deal: Deal, incident: Incident, day: Int) -> Paragraph {

@@ -192,7 +192,7 @@ pub fn Game.respond(edit self, command: Command) -> List<Paragraph> {
   claim if meant is some(:ask(_, _)) { @ledge.warmth() >= (old @ledge).warmth() }
   claim if command == :yes and meant is none { self == old self }
   spec declines = command == :no or (command == :blank and old @said_back is not none)
-  claim if declines or command is :diary(_) | :think | :help | :unknown {
+  claim if declines or command is :diary(_, _) | :think | :help | :unknown {
     self == Game { ..old self, said_back: none }
   }
 
@@ -231,7 +231,7 @@ pub fn Game.respond(edit self, command: Command) -> List<Paragraph> {
     :yes if said_back is some(intent) => @hear(intent)
     :no | :blank if said_back is not none => [:prose("\"My mistake,\" says Martin."), @prompt()]
     :yes | :no => [:prose("Martin isn't waiting for an answer."), @prompt()]
-    :diary(named) => @read_diary(named) + [@prompt()]
+    :diary(named, subjects) => @read_diary(named, subjects) + [@prompt()]
     :think => diary.loose_ends(@ledge) + [@prompt()]
     :blank | :sleep => @sleep()
     :help => [commands, @prompt()]
@@ -401,13 +401,15 @@ fn Game.hear(edit self, intent: Intent) -> List<Paragraph> {
   reply.said + [@prompt()]
 }
 
-fn Game.read_diary(self, named: [Thing]) -> List<Paragraph> {
+fn Game.read_diary(self, named: [Thing], subjects: [Subject] = []) -> List<Paragraph> {
   var entries = List<Paragraph>()
   for at, incident in @ledge.incidents {
     if named.has(incident.thing) { entries.push(diary.entry(@deal, incident, at + 1)) }
   }
 
-  if entries.is_empty() { [diary.index(@ledge, @deal)] } else { entries }
+  if not entries.is_empty() { return entries }
+  if subjects.is_empty() { return [diary.index(@ledge, @deal)] }
+  subjects.flat_map(subject => diary.about(subject, @ledge, @deal, @has_news_come()))
 }
 
 fn Game.sleep(edit self) -> List<Paragraph> {

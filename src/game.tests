@@ -763,3 +763,39 @@ test "a question doesn't point to guessing unless you could guess, and it has on
   _ = game.enter("guess money")
   expect game.refuses("ask about chores", "He snores")
 }
+
+test "a subject's list has its deeds and outcomes, on either side of the phone call" {
+  var game = evening_of(15, each(possible_news))
+  _ = game.enter("ask taxi")
+  expect game.enter(each("diary money", "Diary: MONEY…", "diary money freezer")) == """
+    About money:
+     1  taxi      You say you'll get the next one. (thanked)
+     7  ticket    You divide it all exactly, with a ruler.
+    10  rug       You thank him for the lovely present.
+    12  lamp      You say that thirty dollars should do it.
+    --- the phone call ---
+    15  pizza     You work out his share to the cent.
+    [ask NAME, sorry NAME, guess SUBJECT, or Enter to sleep]
+    """
+  expect game.enter("diary money fern") == game.enter("diary fern")
+}
+
+test "the phone call is marked from the morning of day 15" {
+  var game = evening_of(14, :chores)
+  expect not game.enter("diary belongings").contains("phone call")
+  _ = game.enter("")
+  expect text_of(game.read_diary([], [:belongings]))
+    .ends_with("14  sweater   You fold it and leave it outside his door.\n--- the phone call ---")
+}
+
+test "several subjects are listed in turn, and one with no days says so" {
+  var game = Game.new(6)
+  expect game.enter("diary money").starts_with("There's nothing yet about money.\n1  ")
+  _ = game.enter("1")
+  expect game.enter("diary chores money") == """
+    About money:
+     1  taxi      You say you'll get the next one.
+    There's nothing yet about chores.
+    [ask NAME, sorry NAME, or Enter to sleep]
+    """
+}
