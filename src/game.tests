@@ -521,9 +521,13 @@ test "in any month, a loose line and a yes do what the plain line does, and a no
 // The only subjects that the news can concern with seed 6.
 const possible_news: List<Subject> = [:ambitions, :company, :chores]
 
+fn with_news(seed: Int, news: Subject) -> Game {
+  Game { deal: Deal { ..Deal.new(seed), news }, ledge: Ledge.new() }
+}
+
 // The evening of that day with seed 6, after choosing 1 each day and saying nothing.
 fn evening_of(day: Int, news: Subject) -> Game {
-  var game = Game { deal: Deal { ..Deal.new(6), news }, ledge: Ledge.new() }
+  var game = with_news(6, news)
   _ = game.enter("1")
   game.skip_to(day)
   game
@@ -558,7 +562,9 @@ test "what you did before the news keeps its meaning" {
 
 test "what you do after the news goes by his new wish" {
   news = each(possible_news)
-  var game = evening_of(16, news)
+  var game = evening_of(15, news)
+  _ = game.enter(each("think", "guess {news.name}"))
+  game.skip_to(16)
   _ = game.enter("sorry cupcake")
   expect game.resolved() == [(:cupcake, if news == :company { :taken_back } else { :caught })]
   expect text_of(game.read_diary([:cupcake])).ends_with("You burst in, singing.")
@@ -596,7 +602,8 @@ test "a right first guess gets the news, and is worth 4 once" {
   var game = evening_of(15, subject)
   before = game
   expect game.tells_news("Guess {subject.name}?")
-  expect game.read_diary([]) == before.read_diary([]) and game.ledge == before.ledge
+  expect game.read_diary([]) == before.read_diary([])
+  expect diary.loose_ends(game.ledge) == diary.loose_ends(before.ledge)
   for again in [subject, :money] { expect game.refuses("guess {again.name}", "already guessed") }
   expect game.ends_warmer_by(4)
 }
@@ -798,4 +805,59 @@ test "several subjects are listed in turn, and one with no days says so" {
     There's nothing yet about chores.
     [ask NAME, sorry NAME, or Enter to sleep]
     """
+}
+
+test "the diary keeps every deed that you picked, whatever the news is about" (
+  seed: Int,
+  news: Subject,
+  picks: [Bool; 28],
+) {
+  var game = with_news(seed, news), other = Game.new(seed), deeds = List<(Thing, Text)>()
+  for is_first in picks {
+    :rows(menu) = game.prompt() else panic("the morning has a menu")
+    number = if is_first { 1 } else { 2 }
+    deeds.push((game.today().thing, menu[number - 1].trim_prefix("{number}  ")))
+    _ = game.respond(:choose(number))
+    _ = other.respond(:choose(number))
+
+    for (thing, deed) in deeds { expect text_of(game.read_diary([thing])).ends_with(deed) }
+    expect game.read_diary([]) == other.read_diary([])
+    expect game.read_diary([], Subject.all) == other.read_diary([], Subject.all)
+    _ = game.respond(:sleep)
+    _ = other.respond(:sleep)
+  }
+}
+
+data SecretTurn { feeling: Feeling, subject: Subject, days_ago: DaysAgo, is_apology: Bool }
+
+// From day 15 the two players choose differently, wherever that's needed for him to feel the same.
+test "nothing else tells two months apart that differ only in their news" (
+  seed: Int,
+  news: [Subject; 2],
+  turns: [SecretTurn; 28],
+) {
+  var first = with_news(seed, news[0]), second = with_news(seed, news[1])
+  expect first.opening() == second.opening()
+  for day, turn in turns {
+    name = turn.subject.name
+    expect first.enter("guess {name}") == second.enter("guess {name}")
+    expect first.cause(turn.feeling) == second.cause(turn.feeling)
+
+    var lines: List<Text> = ["think", "help", "ask about {name}", "I guess {name}", "no"]
+    lines.push("guess {name} and {if turn.subject == :money { "chores" } else { "money" }}")
+
+    // What he admits about those choices may differ, and so may a right guess.
+    at = max(day - turn.days_ago, 0)
+    past = first.deal.days[at].thing
+    if at < 14 or not news.has(past.subject) {
+      lines.push("{if turn.is_apology { "sorry" } else { "ask" }} {past.name}")
+    }
+
+    if day < 14 or not news.has(turn.subject) { lines.push("guess {name}") }
+    lines.push("guess {name} {name}")
+    if day < 27 { lines.push("sleep") }
+    for line in lines {
+      expect (line, first.enter(line)) == (line, second.enter(line))
+    }
+  }
 }
