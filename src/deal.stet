@@ -24,6 +24,7 @@ pub spec fn Deal.is_full_month(self) -> Bool {
 
 pub fn Deal.new(seed: Int) -> Deal {
   claim result.is_full_month()
+  claim result.days[14..].count(day => day.thing.subject == result.news) >= 3
 
   var rng = random.new(seed)
 
@@ -52,10 +53,28 @@ pub fn Deal.new(seed: Int) -> Deal {
   familiar_subjects = rng.sample(Subject.all, familiar_count)
 
   // This is drawn last, so that a seed deals the month that it did before there was any news.
-  late = order[news_day - 1..]
-  candidates = Subject.all.filter(subject => late.count(thing => thing.subject == subject) >= 3)
-  news = rng.choice(candidates) else panic("five subjects can't share 14 days with two each")
+  news = pick_news(edit rng, days[news_day - 1..])
   Deal { days, familiar_subjects, news }
+}
+
+fn pick_news(edit rng: random.Rng, late: [Day]) -> Subject {
+  require late.size == 14
+  claim late.count(day => day.thing.subject == result) >= 3
+  claim never panics
+
+  candidates = Subject.all.filter(subject => late.count(day => day.thing.subject == subject) >= 3)
+  proof subjects_add_up(late)
+  prove any subject: Subject { candidates.has(subject) }
+  rng.choice(candidates) else panic("five subjects can't share 14 days with two each")
+}
+
+proof fn subjects_add_up(days: [Day]) {
+  claim days.size
+    == days.count(day => day.thing.subject == :belongings)
+      + days.count(day => day.thing.subject == :money)
+      + days.count(day => day.thing.subject == :ambitions)
+      + days.count(day => day.thing.subject == :company)
+      + days.count(day => day.thing.subject == :chores)
 }
 
 // Slights and kindnesses push alike, so this doesn't depend on what the player will choose.
@@ -90,7 +109,9 @@ pub fn Deal.feeling_about(self, thing: Thing, manner: Manner) -> Feeling {
 
 // Returns what the player must have chosen, for Martin to feel that way.
 pub fn Deal.manner_behind(self, thing: Thing, feeling: Feeling) -> Manner {
-  claim @feeling_about(thing, result) == feeling
+  claim every manner: Manner {
+    (@feeling_about(thing, manner) == feeling) == (manner == result)
+  }
 
   if @feeling_about(thing, :familiar) == feeling { :familiar } else { :polite }
 }

@@ -38,6 +38,12 @@ pub type Game {
   claim @outburst_trifles.size <= @ledge.incidents.size
   claim @said_back is none or @phase == :evening
   claim if @said_back is some(:guess(named)) { @will_hear_guess(named) }
+  claim not @guesses.denied.has(@deal.news)
+  claim @day >= 14 or @guesses == Guesses.new()
+  // Guessing never costs warmth, and once it has earned any, that's final.
+  claim every method {
+    @guesses.warmth() >= 0 and ((old @guesses).warmth() == 0 or @guesses == old @guesses)
+  }
   // The deal lasts all month, and the ledge is never swapped for one that has forgotten something.
   claim every method {
     @deal == old @deal and only_moves_on(old @ledge.incidents, @ledge.incidents)
@@ -187,6 +193,20 @@ pub fn Game.respond(edit self, command: Command) -> List<Paragraph> {
     }
     else => @ledge.incidents == before
   }
+
+  // A guess that he hears is right or denied, and nothing else uses one up.
+  claim match meant {
+    some(:guess(named)) if (old self).will_hear_guess(named) => if named.has(@deal.news) {
+      @guesses.is_right and @guesses.denied == old @guesses.denied and result.has(news.told(@deal))
+    } else {
+      not @guesses.is_right and @guesses.denied == old @guesses.denied + named
+    }
+    some(:guess(_)) => self == Game { ..old self, said_back: none }
+    else => @guesses == old @guesses
+  }
+
+  // No guess touches an incident.
+  claim if meant is some(:guess(_)) { @ledge == old @ledge }
 
   // It never hurts to ask, and it costs nothing to look back or to turn down his check.
   claim if meant is some(:ask(_, _)) { @ledge.warmth() >= (old @ledge).warmth() }
