@@ -60,8 +60,11 @@ const commands = Paragraph.rows([
   "1 or 2           make the day's choice",
   "ask fern         ask about an earlier incident, by its name",
   "sorry fern, rug  apologize for the incidents that you name",
+  "guess money      from day 15, guess which subject his news is about",
   "yes or no        answer Martin, who checks if you word those loosely",
   "diary            list what you did, or reread a day: diary fern",
+  "diary money      list just the days about one subject:",
+  "                 {news.subjects}",
   "think            go over what he said that's still unexplained",
   "sleep            end the day (an empty line will do)",
   "help, quit",

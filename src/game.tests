@@ -25,6 +25,13 @@ test "the help mentions his check" {
   expect game.enter("help").contains("yes or no        answer Martin, who checks")
 }
 
+test "the help mentions guessing and the diary's subjects" {
+  var game = Game.new(6)
+  help = game.enter("help")
+  expect help.contains("guess money ") and help.contains("diary money ")
+  expect Subject.all.all(subject => help.contains(subject.name))
+}
+
 test "a day's choice is only made once" {
   var game = Game.new(6)
   _ = game.enter("1")

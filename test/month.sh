@@ -20,6 +20,22 @@ list() { printf 'sorry '; yes 'taxi,' | head -n 2000000 | tr -d '\n'; echo "$1";
 test "$(grep -c "You're apologizing for the taxi?" list.txt)" = 1
 grep -q "You're sorry about the taxi? Oh." list.txt
 
+# On day 15, 10 MB lines about every subject, and then a 10 MB guess that counts.
+long() { printf '%s ' "$1"; yes "$2" | head -c 10000000 | tr '\n' ' '; echo; }
+{
+  for _ in $(seq 14); do printf '1\n\n'; done
+  echo 1
+  for verb in guess ask diary; do long "$verb" 'belongings money ambitions company chores'; done
+  long guess 'I say chores'
+  printf 'yes\n\n'
+  for _ in $(seq 13); do printf '1\n\n'; done
+} | "$PROGRAM" --seed 6 > news.txt
+grep -q 'One subject at a time' news.txt
+grep -q 'To guess his news' news.txt
+test "$(grep -c -e '--- the phone call ---' news.txt)" = 5
+grep -q "You think it's about chores?" news.txt
+grep -q '^Warmth: -6. ' news.txt
+
 # The first scene has to arrive before anything is typed.
 mkfifo typed
 "$PROGRAM" --seed 6 < typed > live.txt &
