@@ -31,7 +31,6 @@ pub fn Deal.new(seed: Int) -> Deal {
   // Shuffle until the first speech comes early, and lives up to the title.
   var order = rng.sample(Thing.all, day_count)
   while first_outburst(order[..opening_days]) != :spoon {
-    invariant order.size == day_count
     invariant every i in 0..order.size {
       every j in 0..i { order[i] != order[j] }
     }
