@@ -348,7 +348,8 @@ fn Game.in_diary_order(self, named: [Thing]) -> List<Thing> {
 }
 
 fn Game.say_back(edit self, heard: Intent) -> List<Paragraph> {
-  require @phase == :evening and @could_change_anything(heard)
+  require @phase == :evening
+  proved require @could_change_anything(heard)
 
   intent: Intent = match heard {
     :ask(named, _) => :ask(@in_diary_order(named), [])
@@ -411,8 +412,8 @@ fn Game.guess_refusal(self, named: [Subject]) -> Text? {
 
 fn Game.hear(edit self, intent: Intent) -> List<Paragraph> {
   require @phase == :evening and @said_back is none
-  require intent is not :guess(_) or @could_change_anything(intent)
-  claim if not (old self).could_change_anything(intent) { self == old self }
+  proved require if intent is :guess(named) { @will_hear_guess(named) }
+  claim if not (old self).could_change_anything(intent) { self == old self } by { cases intent }
 
   reply = match intent {
     :ask(named, subjects) => @ask(named, subjects)
