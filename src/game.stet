@@ -373,6 +373,10 @@ fn Game.ask(edit self, named: [Thing], subjects: [Subject]) -> Reply {
 }
 
 fn Game.apologize(edit self, named: [Thing]) -> Reply {
+  claim if not named.any(thing => (old self).is_open(thing)) {
+    self == old self and not result.is_misstep
+  }
+
   if @remembered(named).is_empty() {
     return remark("\"Sorry for what, exactly?\" Martin waits. Nothing has been cleared.")
   }
@@ -413,7 +417,7 @@ fn Game.guess_refusal(self, named: [Subject]) -> Text? {
 fn Game.hear(edit self, intent: Intent) -> List<Paragraph> {
   require @phase == :evening and @said_back is none
   proved require if intent is :guess(named) { @will_hear_guess(named) }
-  claim if not (old self).could_change_anything(intent) { self == old self } by { cases intent }
+  claim if not (old self).could_change_anything(intent) { self == old self }
 
   reply = match intent {
     :ask(named, subjects) => @ask(named, subjects)
