@@ -1,10 +1,9 @@
 # Notes
 
 ## Open questions about the spec
-- Should a player be able to narrow down the news by counting scenes? Its subject needs three scenes
-  in days 15 to 28, so four in the first 14 days rule a subject out, and in a few months only one
-  subject qualifies. That follows from the ticket's rule for the pick, so rule 12 is taken to be
-  about what the game says, and not about the order of the days.
+- Should "wishes" warn that a row may be out of date? Its ticket asks for what he wants, but a row
+  that turned by itself on day 15 would give the news away, against rule 12. So a wish that you only
+  know from days 1 to 14 stays as it was, with no mark, even if the news has since turned it.
 
 ## Rules that must always hold
 1. Everything I did is waiting, spoken or resolved. Nothing is forgotten or counted twice.
@@ -23,6 +22,9 @@
 12. Until the ending, only his answers to my guesses, and how he takes my choices from day 15, can
     give away which subject the news is about.
 13. A guess changes no incident, never lowers my warmth, and earns warmth once at most.
+14. Looking up his wishes costs nothing and changes nothing, apart from dropping his check.
+15. A subject says "(no idea yet)" until one of its incidents is resolved, or I've rightly guessed
+    it.
 
 ## Other rules that a player would notice
 - There are five subjects, in a ring: belongings, money, ambitions, company and chores. A choice
@@ -33,7 +35,8 @@
 - Each scene has a familiar choice and a polite one. He wants familiarity on two or three subjects
   and politeness on the rest, at first. What he wants is a kindness, and the other is a slight.
 - The seed picks the news from the subjects with at least three scenes in days 15 to 28. From day 15
-  he wants the opposite on that subject, whether or not you guess it.
+  he wants the opposite on that subject, whether or not you guess it. Counting scenes to narrow it
+  down is fair play, and doesn't break rule 12.
 - A month has 28 of the 30 scenes. Unless you clear things early, the first outburst is about the
   spoon, by day 6.
 - On the evening of an outburst, its trifle can't be asked about or apologized for. Trying is free.
@@ -51,6 +54,8 @@
   points you to "guess".
 - The diary lists several subjects in the ring's order, however you typed them. Only a subject's
   list marks the phone call, and only if it has a day in it.
+- In "wishes", the news's subject has the new wish once you've rightly guessed it, or resolved one
+  of its incidents from day 15 on. What counts is the day of the deed, not the day it was resolved.
 - A line that names nothing that has happened, or only what's resolved, costs nothing.
 - When he checks a loose line, he lists all the names that he heard and that have happened, in the
   diary's order. A "yes" does what the plain line with those names does.
