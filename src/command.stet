@@ -15,6 +15,7 @@ pub type Command =
   | no
   | diary(List<Thing>, List<Subject>)
   | think
+  | wishes
   | blank
   | sleep
   | help
@@ -38,6 +39,7 @@ pub fn parse(line: Str) -> Command {
     _ if plain.without_closing_mark(lowered) is "no" | "n" => :no
     ["diary", ..] => :diary(things_in(words.read(line)), subjects_in(lowered))
     ["think"] => :think
+    ["wishes"] => :wishes
     ["help"] => :help
     ["quit" | "exit"] => :quit
     else => {

@@ -8,6 +8,21 @@ expect parse(each("quit", "exit")) == :quit
 expect parse("quit sulking") == :unknown
 expect parse("99999999999999999999999") == :unknown
 
+test "\"wishes\" has the same leeway as \"think\"" {
+  before = each("", "  ", "\t", "(", "2 ", "“", "best ")
+  after = each("", " ", ".", "? ", "!!", "...", " 2", "…", " money")
+  like_think = if parse("{before}think{after}") == :think { Command.wishes } else { :unknown }
+  for word in ["wishes", "Wishes", "WISHES"] { expect parse(before + word + after) == like_think }
+}
+
+test "a line with other words doesn't look up his wishes" {
+  expect parse("best wishes") == :unknown
+  expect parse("diary wishes") == :diary([], [])
+  expect parse("ask about his wishes") == :loose(:ask([], []))
+  expect parse("wishes? sorry taxi") == parse("dishes? sorry taxi")
+  expect parse("guess wishes") == :loose(:guess([]))
+}
+
 test "a yes or a no has to be the whole line" {
   (word, answer) =
     each(("yes", Command.yes), ("Y", Command.yes), ("No", Command.no), ("n", Command.no))

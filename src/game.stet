@@ -13,6 +13,7 @@ import ./scenes/catalog { scene_of }
 import ./speech
 import ./talk { Reply, remark }
 import ./things { Subject, Thing }
+import ./wishes
 
 // Night comes early, when a misstep sends Martin to bed.
 pub type Phase = morning | evening | night | over
@@ -66,6 +67,7 @@ const commands = Paragraph.rows([
   "diary money      list just the days about one subject:",
   "                 {news.subjects}",
   "think            go over what he said that's still unexplained",
+  "wishes           list what he wants, as far as you last knew",
   "sleep            end the day (an empty line will do)",
   "help, quit",
 ])
@@ -215,7 +217,7 @@ pub fn Game.respond(edit self, command: Command) -> List<Paragraph> {
   claim if meant is some(:ask(_, _)) { @ledge.warmth() >= (old @ledge).warmth() }
   claim if command == :yes and meant is none { self == old self }
   spec declines = command == :no or (command == :blank and old @said_back is not none)
-  claim if declines or command is :diary(_, _) | :think | :help | :unknown {
+  claim if declines or command is :diary(_, _) | :think | :wishes | :help | :unknown {
     self == Game { ..old self, said_back: none }
   }
 
@@ -256,6 +258,7 @@ pub fn Game.respond(edit self, command: Command) -> List<Paragraph> {
     :yes | :no => [:prose("Martin isn't waiting for an answer."), @prompt()]
     :diary(named, subjects) => @read_diary(named, subjects) + [@prompt()]
     :think => diary.loose_ends(@ledge) + [@prompt()]
+    :wishes => [wishes.listing(@ledge, @deal, @guesses), @prompt()]
     :blank | :sleep => @sleep()
     :help => [commands, @prompt()]
     :unknown => [:prose("That isn't something you can do here. You can type:"), commands, @prompt()]

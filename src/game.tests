@@ -32,6 +32,11 @@ test "the help mentions guessing and the diary's subjects" {
   expect Subject.all.all(subject => help.contains(subject.name))
 }
 
+test "the help lists \"wishes\"" {
+  var game = Game.new(6)
+  expect game.enter("help").contains("\nwishes ")
+}
+
 test "a day's choice is only made once" {
   var game = Game.new(6)
   _ = game.enter("1")
@@ -866,5 +871,102 @@ test "nothing else tells two months apart that differ only in their news" (
     for line in lines {
       expect (line, first.enter(line)) == (line, second.enter(line))
     }
+  }
+}
+
+// Expects those wishes and no others, then the usual prompt, and that looking changes nothing.
+fn Game.expect_wishes(self, known: [(Subject, Str)], line: Str = "wishes") {
+  var rows = ""
+  for name in ["belongings", "money", "ambitions", "company", "chores"] {
+    wish = known.first_where(pair => pair.0.name == name)?.1 else "(no idea yet)"
+    rows.add("{name.pad_end(12)}{wish}\n")
+  }
+
+  var game = copy self
+  expect game.enter(line) == rows + text_of([@prompt()])
+  expect game == self
+}
+
+test "on the first morning you have no idea what he wants" {
+  Game.new(6).expect_wishes([], line: each("wishes", " WISHES? "))
+}
+
+test "an incident that's only spoken doesn't show his wish, and clearing it does" {
+  var game = after_first_choices()
+  game.expect_wishes([])
+  _ = game.enter("ask lasagna")
+  game.expect_wishes([(:belongings, "leave his things alone")])
+  expect game.phase == :evening
+}
+
+test "asking about an incident that's waiting doesn't show his wish" {
+  var game = Game.new(6)
+  for line in ["1", "ask taxi"] { _ = game.enter(line) }
+  expect game.phase == :night
+  game.expect_wishes([])
+}
+
+test "a kindness that's taken back shows his wish, and so does a slight that's caught" {
+  var game = evening_of(6, each(possible_news))
+  _ = game.enter("sorry fern")
+  game.expect_wishes([(:chores, "pitch in")])
+  expect game.phase == :night
+
+  game.skip_to(8)
+  _ = game.enter("sorry loaf")
+  expect game.resolved() == [(:fern, :taken_back), (:loaf, :caught)]
+  game.expect_wishes([(:ambitions, "cheer him on"), (:chores, "pitch in")])
+}
+
+test "thanks show his wish, even in a flood" {
+  var game = evening_of(14, each(possible_news))
+  _ = game.enter("ask taxi")
+  expect game.enter("wishes") == """
+    belongings  leave his things alone
+    money       stop counting
+    ambitions   (no idea yet)
+    company     (no idea yet)
+    chores      (no idea yet)
+    [ask NAME, sorry NAME, or Enter to sleep]
+    """
+}
+
+// The evening of day 8, when you've found out his first wishes on chores and ambitions.
+fn after_two_apologies(news: Subject) -> Game {
+  var game = evening_of(6, news)
+  _ = game.enter("sorry fern")
+  game.skip_to(8)
+  _ = game.enter("sorry loaf")
+  game
+}
+
+test "a right guess shows just the new wish, whether or not you knew the old one" {
+  var game = evening_of(15, :chores)
+  expect game.tells_news("guess chores")
+  game.expect_wishes([(:chores, "trust him with his own jobs")])
+
+  game = after_two_apologies(:chores)
+  game.skip_to(15)
+  expect game.tells_news("guess chores")
+  game.expect_wishes([(:ambitions, "cheer him on"), (:chores, "trust him with his own jobs")])
+}
+
+test "wrong guesses show no wish" {
+  after_guessing(["guess money", "guess company"].first_items(each(1, 2))).expect_wishes([])
+}
+
+test "looking up his wishes drops his check" {
+  var game = after_first_choices(), unchecked = after_first_choices()
+  expect game.enter("I'm so sorry for the lasagna") == checking("apologizing for the lasagna")
+  expect game.enter("wishes") == unchecked.enter("wishes")
+  expect game.enter("yes").starts_with("Martin isn't waiting for an answer.")
+  expect game == after_first_choices()
+}
+
+test "the phone call doesn't turn a wish in the list, which would give the news away" {
+  var game = after_two_apologies(each(possible_news))
+  while game.phase != :over {
+    game.expect_wishes([(:ambitions, "cheer him on"), (:chores, "pitch in")])
+    _ = game.enter(if game.phase == :morning { "1" } else { "sleep" })
   }
 }
