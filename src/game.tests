@@ -866,8 +866,8 @@ test "nothing else tells two months apart that differ only in their news" (
     }
 
     if day < 14 or not news.has(turn.subject) { lines.push("guess {name}") }
-    lines.push("guess {name} {name}")
-    if day < 27 { lines.push("sleep") }
+    lines.extend(["guess {name} {name}", "wishes"])
+    if day < 27 { lines.extend(["sleep", "wishes"]) }
     for line in lines {
       expect (line, first.enter(line)) == (line, second.enter(line))
     }
@@ -968,5 +968,64 @@ test "the phone call doesn't turn a wish in the list, which would give the news 
   while game.phase != :over {
     game.expect_wishes([(:ambitions, "cheer him on"), (:chores, "pitch in")])
     _ = game.enter(if game.phase == :morning { "1" } else { "sleep" })
+  }
+}
+
+test "a deed from before the call shows his first wish, and one from after it has the last word" {
+  subject = each(possible_news)
+  now = if subject == :company {
+    "come in without being asked"
+  } else {
+    "let him be alone sometimes"
+  }
+
+  var game = evening_of(17, subject)
+  _ = game.enter("ask thermometer")
+  game.expect_wishes([(:company, "let him be alone sometimes")])
+  _ = game.enter("sorry cupcake")
+  game.expect_wishes([(:company, now)])
+
+  game.skip_to(18)
+  _ = game.enter("sorry bus")
+  expect game.status(:bus) is some(:resolved(_))
+  game.expect_wishes([(:company, now)])
+}
+
+// What a player could work out by hand, from each deed and how it ended, without seeing the deal.
+fn Game.reason_back(self, subject: Subject, picks: [Bool]) -> Str? {
+  for at, past in reverse @ledge.incidents {
+    if past.thing.subject == subject and past.status is :resolved(outcome) {
+      wanted_first = picks[at] == (outcome is :thanked | :taken_back)
+      return news.wish(subject, @deal.days[at].menu[if wanted_first { 0 } else { 1 }])
+    }
+  }
+
+  none
+}
+
+test "in any month, the wishes are what you could work out from your deeds and your guess" (
+  seed: Int,
+  turns: [Turn; 28],
+  guesses: [Subject; 28],
+) {
+  picks = turns.map(turn => turn.is_first)
+  var game = Game.new(seed), told = List<(Subject, Text)>()
+  for day, turn in turns {
+    _ = game.enter(if turn.is_first { "1" } else { "2" })
+    for (verb, days_ago) in turn.remarks {
+      _ = game.enter("{verb.name} {game.deal.days[max(day - days_ago, 0)].thing.name}")
+    }
+
+    answer = game.enter("guess {guesses[day].name}")
+    if answer.cut_text("now he wants you to ") is (_, some(rest)) {
+      told.push((guesses[day], rest.cut('.').0))
+    }
+
+    game.expect_wishes(Subject.all.filter_map(subject => {
+      if told.first_where(pair => pair.0 == subject) is some(pair) { return (subject, pair.1[..]) }
+      (subject, try game.reason_back(subject, picks))
+    }))
+
+    _ = game.enter("sleep")
   }
 }
