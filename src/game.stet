@@ -221,6 +221,11 @@ pub fn Game.respond(edit self, command: Command) -> List<Paragraph> {
     self == Game { ..old self, said_back: none }
   }
 
+  // You can look up his wishes at any time of day.
+  claim if command == :wishes {
+    result == [wishes.listing(@ledge, @deal, @guesses), @prompt()]
+  }
+
   // A trifle is only off limits because it set off an outburst.
   claim if (any i, was in before { fell(was, @ledge.incidents[i]) }) {
     @outburst_trifles == old @outburst_trifles + [@today().thing]
