@@ -26,6 +26,7 @@ up. His wishes are dealt afresh for each game, and halfway through the month one
 | `diary`, `diary taxi` | list what you did, or reread one day |
 | `diary money`, `diary company chores` | list a subject's days, with each deed and any outcome |
 | `think` | go over the hints that are still unexplained |
+| `wishes` | list what he wants on each subject, as far as you last knew |
 | an empty line, or `sleep` | end the day |
 | `help`, `quit` | list the commands, or leave. Nothing is saved |
 
@@ -40,6 +41,11 @@ right, he only thanks you for the kindness that you ask about.
 You have two guesses, on any evening from day 15 while he's up. A right one gets you the news, and
 4 warmth if it's your first or 2 if it's your second. A wrong one only sends him to bed. The ending
 tells the news either way.
+
+`wishes` is free, at any time of day. A subject says "(no idea yet)" until one of its incidents is
+cleared, caught in time, thanked or taken back, or you rightly guess it. The list doesn't give the
+news away, so a wish from before the phone call may be out of date. It shows the new one once you
+guess right, or resolve something that you did on that subject from day 15 on.
 
 A plain line counts at once. Case, extra spaces and one closing `.` or `!` don't matter.
 - A plain apology is `sorry`, `I'm sorry`, `I am sorry`, `apologize` or `I apologize`, and then one
@@ -91,8 +97,13 @@ evening goes on. Any other line drops it too, and is then handled as usual.
   lowers your score. Putting his answers into words is only tested.
 - He listens from the day's choice until you sleep, quit or make a misstep, about anything but the
   trifle of that evening's outburst.
-- No other command changes the ledge, and `diary`, `think` and `help` change nothing, apart from
-  dropping his check.
+- No other command changes the ledge, and `diary`, `think`, `wishes` and `help` change nothing,
+  apart from dropping his check.
+- `wishes` has a row for each subject, and finds a wish for it just if one of its incidents is
+  resolved or you've rightly guessed it. That's his first wish, whatever the news is, until a right
+  guess or a resolved deed from day 15 on shows that it has turned. Doing as it says is a kindness,
+  except on the subject of news that has come and that you haven't guessed. Reading the command, and
+  putting each row into words, are only tested.
 - Warmth adds up each incident once, at the values in NOTES.md. The ending sorts each incident into
   the one list for its status. Adding your guess's warmth, and printing it all, are only tested.
 - Nothing that you type crashes the game, short of running out of memory or a fault in the runtime's

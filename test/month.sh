@@ -36,6 +36,12 @@ test "$(grep -c -e '--- the phone call ---' news.txt)" = 5
 grep -q "You think it's about chores?" news.txt
 grep -q '^Warmth: -6. ' news.txt
 
+# "wishes" with 10 MB of marks lists them, and with 10 MB of other words it doesn't.
+{ long wishes '?!'; long wishes wishes; } | "$PROGRAM" --seed 6 > wishes.txt
+test "$(grep -c '(no idea yet)$' wishes.txt)" = 5
+grep -q '^  money       (no idea yet)$' wishes.txt
+grep -q "That isn't something you can do here" wishes.txt
+
 # The first scene has to arrive before anything is typed.
 mkfifo typed
 "$PROGRAM" --seed 6 < typed > live.txt &
