@@ -61,56 +61,68 @@ evening goes on. Any other line drops it too, and is then handled as usual.
 
 ## What's proved
 
+These rules are proved for every month and every command. They start once the game has read your
+line, and stop before it puts its answer into words. Those two jobs are only tested, except where a
+rule says more.
+
+The ledge:
+- A month has 28 different scenes. Each day's choice leaves one incident: a kindness if it's what
+  Martin wants on that day, and otherwise a slight. How he took it never changes, and nor does the
+  record of what you chose.
 - Every incident is waiting, spoken or resolved. None is forgotten, remembered twice or falls twice,
   and what's resolved stays resolved.
-- A month has 28 different scenes. Each day's choice leaves one incident, which is a kindness just
-  if it's what Martin wants on that day. From day 15 he wants the opposite on one subject, which has
-  at least three scenes left, and no other wish changes.
-- An incident's feeling never changes, and the choice that's looked up from it is the one that you
-  made. Showing that as the diary's deed, or in what he admits, is only tested.
-- A choice pushes its own subject two steps and its neighbors one, and resolves nothing. All that it
-  pushes to the edge falls if that makes three or more, and otherwise nothing does.
-- The reply to any command has the hint for each incident that fell, and `think` collects the hint
-  for each that's still unexplained. The hints' wording and their printing are only tested.
+- A choice pushes waiting incidents on its own subject two steps, and those on the two related
+  subjects one. If it pushes three or more to the edge, they all fall. Otherwise nothing does.
+- An outburst has a hint of each incident that fell.
+- Only a question or an apology resolves anything.
+- Warmth adds up each incident once, at the values in NOTES.md.
+
+Talking:
+- He listens from the day's choice until you sleep, quit or send him to bed. On the evening of an
+  outburst, he won't discuss the thing that set it off.
+- He goes to bed if you ask about something that's still waiting, take back a kindness or guess
+  wrong, and for no other reason.
 - Talking changes an incident or sends him to bed only after a line that's read as plain, or a "yes"
-  to the names or the subject that he has just said back. That "yes" follows the same rules as the
-  plain line, and works once. Which lines are read as plain, "yes" or "no" is only tested.
-- He checks a loose line just if it reaches something unresolved that he'll discuss, or is a guess
-  that would count. He says back the subject, or the names that have happened, in the diary's order.
-  Neither depends on how he feels, what has fallen or what the news is. The check and turning it
-  down change nothing else. Its wording is only tested.
-- A guess counts just if he's up on an evening from day 15, you have one left, and it names one
-  subject that he hasn't denied. Any other changes nothing, apart from dropping his check. A right
-  one gets the news and leaves him up, and a wrong one sends him to bed. No guess changes an
-  incident or costs warmth, and it earns 4 or 2, once. Reading a guess from a line, and the wording
-  of his answers and of the news, are only tested.
-- An apology changes no incident that it doesn't name. If he's listening, a plain or confirmed one
-  clears, catches or takes back each unresolved one that it does.
-- A typed apology only names things that come after a "sorry" in the same sentence, and before any
-  "but". A sentence with a question mark names nothing, unless it also has an "ask" or a "talk".
-  The rest of reading a line is only tested: splitting it into words, telling an apology from a
-  question, taking a list in full, and leaving out a refusal, a demand or a passing mention. It can
-  still mishear loose wording, which is why he checks.
-- If he's listening, a plain or confirmed question about one thing that fell clears it or gets you
-  thanked. Only thanks reach other incidents: just the waiting kindnesses on related subjects, which
-  the flood's list has once each. From day 15 until a right guess, they reach none. No question
-  lowers your score. Putting his answers into words is only tested.
-- He listens from the day's choice until you sleep, quit or make a misstep, about anything but the
-  trifle of that evening's outburst.
-- No other command changes the ledge, and `diary`, `think`, `wishes` and `help` change nothing,
-  apart from dropping his check.
-- `wishes` has a row for each subject, and finds a wish for it just if one of its incidents is
-  resolved or you've rightly guessed it. That's his first wish, whatever the news is, until a right
-  guess or a resolved deed from day 15 on shows that it has turned. Doing as it says is a kindness,
-  except on the subject of news that has come and that you haven't guessed. Reading the command, and
-  putting each row into words, are only tested.
-- Warmth adds up each incident once, at the values in NOTES.md. The ending sorts each incident into
-  the one list for its status. Adding your guess's warmth, and printing it all, are only tested.
+  to what he has just said back. That "yes" follows the plain line's rules, and works once.
+- He checks a line that isn't plain if it would reach an unresolved incident, or count as a guess.
+  Whether he checks, and what he says back, don't depend on how he feels, what has fallen or what
+  the news is. The check is free, and so is turning it down.
+- An apology that he listens to resolves each incident that it names, and changes no other. What it
+  names always comes after a "sorry" or an "apologize" in the same sentence, and before any "but". A
+  sentence with a question mark apologizes for nothing, unless it also has an "ask" or a "talk".
+- A question that he listens to, about one thing that fell, clears it or gets you thanked. Those
+  thanks also resolve the waiting kindnesses on the same and related subjects, except from day 15
+  until a right guess. A question changes no other incident, and never lowers your warmth.
+
+The news and his wishes:
+- From day 15 he wants the opposite on one subject, which has at least three scenes left. No other
+  wish changes.
+- A guess counts if he's up on an evening from day 15, you have one left, and it names one subject
+  that he hasn't denied. Any other guess is free.
+- A right guess gets the news, and is worth 4 if it's your first or 2 if it's your second. That's
+  earned only once, and no guess changes an incident or costs warmth.
+- `wishes` has a wish for each subject that has a resolved incident or that you've rightly guessed,
+  and for no other. It's his first wish, until a right guess or a resolved deed from day 15 on shows
+  that it has turned.
+- Doing as `wishes` says is a kindness, except on the subject of the news, from day 15 until you
+  guess it.
+
+At any time:
+- `diary`, `think`, `wishes` and `help` change nothing, apart from dropping his check.
 - Nothing that you type crashes the game, short of running out of memory or a fault in the runtime's
   input and output.
 
-Also only tested: the rest of the deal (that it finishes, the early outburst about the spoon, the
-two or three familiar subjects, and that each menu has both choices), that the menu and the diary
-show the deed that you picked, the diary's subjects, that his reply hides how he took it, that
-nothing else he or the game says gives the news away, the notice and the prompts, the signs of a
-slight on the edge, and the endings with their news, wishes and balance.
+## What's only tested
+
+- Reading your line: splitting it into words, which command it is, whether it's plain, and which
+  things or subjects it names. He can mishear loose wording, which is why he checks.
+- All wording and printing. That includes whether a menu, a hint, an answer or a row of `wishes` has
+  the right words for what it stands for.
+- What `diary` and `think` show. The list of unexplained hints is proved complete, but that `think`
+  gives you that list is only tested.
+- That his reply to a choice hides how he took it, that a slight on the edge shows in what he does,
+  and that the rest of the game keeps the news secret.
+- The ending: adding your guess to the warmth, which ending that earns, what it tells you, and that
+  listening closely usually earns a better one.
+- That dealing a month finishes, with an early outburst about the spoon, a mix of wishes, and both
+  choices on every menu.
