@@ -26,3 +26,37 @@ For the owner to decide. These are gaps that README.md or NOTES.md names, and ea
    day 15, "guess not money" gets "You think it's about money?". The check always came first.
 3. **Leaving isn't confirmed, and nothing is saved.** Even "quit?" on the evening of day 28 ends the
    game with no ending. It prints the seed, but the month has to be typed again.
+
+## 2027-01-08, at 7d484f2
+**One small bug: the game misses "skillet" if the next word begins with "me".** With seed 6, choose 1
+each day, and type any one of these on the evening of day 18:
+
+| Line | Right answer | What it did |
+|-|-|-|
+| sorry the skillet messed up the rug | "You're apologizing for the skillet?" | "You're apologizing for the rug?", and "yes" spoils that kindness |
+| sorry about the skillet mess | "You're apologizing for the skillet?" | "Sorry for what, exactly?" |
+| ask about the skillet mess | "You're asking about the skillet?" | "About what?" |
+| ask about the skillet mess and the fern | "One thing at a time" | "You're asking about the fern?" |
+| diary skillet mess | day 17's entry | listed every day |
+
+NOTES.md says that an apology names the first thing after its "sorry", and that in a question he
+hears every name. These lines get the right answers with "stained" for "messed up" and "fiasco" for
+"mess", and "sorry about the fern mess" works too. No incident changed without a "yes".
+
+What I tried, on the built program, where the last review didn't look:
+- All 30 names in the same loose lines, beside each of 1,000 words (121,000 lines). Only the skillet
+  was read differently.
+- 4,000 plain apologies made from README.md's forms, with up to 30 names. Each resolved at once just
+  what it named.
+- The wording of 1,500 random months. Menus, hints, all 120 confessions and thanks, the diary's list
+  and entries, and the ending's wishes, signs and counts agreed with what was chosen. No line was
+  wider than 79 columns.
+- Reading all 30 scenes and 10 pieces of news against the wishes that they stand for.
+- 100 games with no seed. The seed that each printed gave the same month again.
+
+For the owner to decide:
+1. **Some natural apologies name nothing.** On day 5 of that month, "sorry I didn't ask about the
+   lasagna" gets "Sorry for what, exactly?". So does correcting his check with "No, I'm sorry for the
+   lasagna". NOTES.md allows for both, and "sorry lasagna" still works afterward.
+2. **"next?" ends the evening at once.** Neither the help nor README.md lists "next". On day 28 it
+   goes straight to the ending, so a player who was asking what to do next loses their last talk.
