@@ -1029,3 +1029,55 @@ test "in any month, the wishes are what you could work out from your deeds and y
     _ = game.enter("sleep")
   }
 }
+
+fn Game.unknown_answer(self) -> Text {
+  "That isn't something you can do here. You can type:\n" + text_of([commands, @prompt()])
+}
+
+test "wondering aloud on the last evening loses neither the last talk nor the ending" {
+  var game = evening_of(28, :chores)
+  before = game
+  line = each("quit?", "next?", "exit?", "quit?!", "?quit", "sleep?", "go to bed?")
+  expect game.enter(line) == before.unknown_answer()
+  expect game == before
+  expect game.enter("ask lasagna").contains("That's the lasagna cleared away.")
+  expect game.enter("").starts_with("--- The first of March ---")
+}
+
+test "wondering aloud in the morning gets the day's choices again" {
+  var game = evening_of(4, :chores)
+  _ = game.enter("")
+  before = game
+  expect game.enter(each("quit?", "next?")) == before.unknown_answer()
+  expect game == before and game.phase == :morning
+}
+
+test "wondering aloud at night leaves him in bed" {
+  var game = evening_of(1, :chores)
+  _ = game.enter("ask taxi")
+  before = game
+  expect game.enter("bed?") == before.unknown_answer()
+  expect game == before and game.phase == :night
+  expect game.enter("").starts_with("--- Day 2 ")
+}
+
+test "wondering aloud drops his check" {
+  var game = after_first_choices()
+  expect game.enter("I'm so sorry for the lasagna") == checking("apologizing for the lasagna")
+  expect game.enter("quit?") == after_first_choices().unknown_answer()
+  expect game.enter("yes").starts_with("Martin isn't waiting for an answer.")
+  expect game == after_first_choices()
+}
+
+test "with no question mark, sleeping and leaving need no confirming" {
+  var sleeper = after_first_choices(), leaver = after_first_choices()
+  expect sleeper.enter(each("Next!", "bed", "goodnight", "go to bed.")).starts_with("--- Day 6 ")
+  expect leaver.enter(each("QUIT!", "exit")).starts_with("You slip out") and leaver.phase == :over
+}
+
+test "a question mark doesn't get in the way of looking back or asking" {
+  var game = after_first_choices(), unmarked = after_first_choices()
+  line = each("help", "think", "wishes", "diary", "ask lasagna")
+  expect game.enter("{line}?") == unmarked.enter(line)
+  expect game == unmarked
+}
