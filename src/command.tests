@@ -8,6 +8,25 @@ expect parse(each("quit", "exit")) == :quit
 expect parse("quit sulking") == :unknown
 expect parse("99999999999999999999999") == :unknown
 
+test "each wording of sleep and quit counts, unless the line has a question mark anywhere" {
+  (wordings, meant): (List<Str>, Command) = each(
+    (["sleep", "bed", "next", "goodnight", "go to sleep", "go to bed"], :sleep),
+    (["quit", "exit"], :quit),
+  )
+  for wording in wordings {
+    for line in [wording, " {wording.upper_ascii()}! ", "({wording}...) 2"] {
+      expect parse(line) == meant
+      for at in 0..=line.size {
+        start = line.slice(0, at) else continue
+        for mark in ["?", " ?! ", "？", "¿"] {
+          asked = "{start}{mark}{line[at..]}"
+          expect (asked, parse(asked)) == (asked, Command.unknown)
+        }
+      }
+    }
+  }
+}
+
 test "\"wishes\" has the same leeway as \"think\"" {
   before = each("", "  ", "\t", "(", "2 ", "“", "best ")
   after = each("", " ", ".", "? ", "!!", "...", " 2", "…", " money")

@@ -81,6 +81,15 @@ pub fn Game.opening(self) -> List<Paragraph> {
   said + @scene()
 }
 
+pub fn Game.respond_to_line(edit self, line: Str) -> List<Paragraph> {
+  // A line with a question mark never ends the day or the game.
+  claim if line.has('?') {
+    @day == old @day and (@phase == :over) == (old @phase == :over)
+  }
+
+  @respond(command.parse(line))
+}
+
 // He talks in the evening, about anything but the trifle of that evening's outburst.
 spec fn Game.will_discuss(self, thing: Thing) -> Bool {
   @phase == :evening and not (@outburst_trifles.has(thing) and @deal.days.get(@day)?.thing == thing)

@@ -11,7 +11,7 @@ fn text_of(paragraphs: [Paragraph]) -> Text {
     .join("\n")
 }
 
-fn Game.enter(edit self, line: Str) -> Text { text_of(@respond(command.parse(line))) }
+fn Game.enter(edit self, line: Str) -> Text { text_of(@respond_to_line(line)) }
 
 test "a day can't be skipped, and a mistyped line changes nothing" {
   var game = Game.new(6)

@@ -1,6 +1,5 @@
 import cli
 import io
-import ./command
 import ./game { Game }
 import ./page { Paragraph }
 
@@ -22,9 +21,14 @@ fn play(seed: Int) {
   show(game.opening())
   while game.phase != :over {
     line = input.read_line()
-    typed = if line is some(bytes) { command.parse(bytes.utf8_lossy()) } else { :quit }
+    said = if line is some(bytes) {
+      game.respond_to_line(bytes.utf8_lossy())
+    } else {
+      game.respond(:quit)
+    }
+
     Console.print("")
-    show(game.respond(typed))
+    show(said)
   }
 
   Console.print("To live this month again, use --seed {seed}")
