@@ -25,6 +25,7 @@
 14. Looking up his wishes costs nothing and changes nothing, apart from dropping his check.
 15. A subject says "(no idea yet)" until one of its incidents is resolved, or I've rightly guessed
     it.
+16. A line with a question mark never ends the day or the game.
 
 ## Other rules that a player would notice
 - There are five subjects, in a ring: belongings, money, ambitions, company and chores. A choice

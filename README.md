@@ -27,8 +27,12 @@ up. His wishes are dealt afresh for each game, and halfway through the month one
 | `diary money`, `diary company chores` | list a subject's days, with each deed and any outcome |
 | `think` | go over the hints that are still unexplained |
 | `wishes` | list what he wants on each subject, as far as you last knew |
-| an empty line, or `sleep` | end the day |
-| `help`, `quit` | list the commands, or leave. Nothing is saved |
+| an empty line, `sleep`, `bed`, `next`, `goodnight`, `go to sleep`, `go to bed` | end the day |
+| `help` | list the commands |
+| `quit`, `exit` | leave, with no confirming. Nothing is saved |
+
+A line with a `?` anywhere in it never ends the day or the game. So `quit?` and `next?` just get the
+list of commands, like any line that the game doesn't know.
 
 You can talk once the day's choice is made. He goes to bed if you ask about something that hasn't
 fallen, or apologize for something that he liked. That apology also spoils the kindness.
@@ -109,6 +113,7 @@ The news and his wishes:
 
 At any time:
 - `diary`, `think`, `wishes` and `help` change nothing, apart from dropping his check.
+- A line with a `?` in it never ends the day or the game. This proof includes reading the line.
 - Nothing that you type crashes the game, short of running out of memory or a fault in the runtime's
   input and output.
 

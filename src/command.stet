@@ -32,16 +32,19 @@ pub fn parse(line: Str) -> Command {
   if line.is_blank() { return :blank }
   if line.trim().to_int() is some(number) { return :choose(number) }
 
+  // Sleeping and leaving can't be undone, so wondering about them doesn't count.
+  is_wondering = line.has('?')
   lowered = line.lower_ascii()
   match lowered.split_in(between_words).filter(word => not word.is_empty()) {
-    ["sleep" | "bed" | "next" | "goodnight"] | ["go", "to", "sleep" | "bed"] => :sleep
+    ["sleep" | "bed" | "next" | "goodnight"] | ["go", "to", "sleep" | "bed"] if not is_wondering =>
+      :sleep
     _ if plain.without_closing_mark(lowered) is "yes" | "y" => :yes
     _ if plain.without_closing_mark(lowered) is "no" | "n" => :no
     ["diary", ..] => :diary(things_in(words.read(line)), subjects_in(lowered))
     ["think"] => :think
     ["wishes"] => :wishes
     ["help"] => :help
-    ["quit" | "exit"] => :quit
+    ["quit" | "exit"] if not is_wondering => :quit
     else => {
       intent =
         parse_speech(lowered, words.read(line)) else parse_guess(lowered) else return :unknown
