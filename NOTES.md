@@ -1,9 +1,7 @@
 # Notes
 
 ## Open questions about the spec
-- Should "wishes" warn that a row may be out of date? Its ticket asks for what he wants, but a row
-  that turned by itself on day 15 would give the news away, against rule 12. So a wish that you only
-  know from days 1 to 14 stays as it was, with no mark, even if the news has since turned it.
+None.
 
 ## Rules that must always hold
 1. Everything I did is waiting, spoken or resolved. Nothing is forgotten or counted twice.
@@ -57,6 +55,7 @@
   list marks the phone call, and only if it has a day in it.
 - In "wishes", the news's subject has the new wish once you've rightly guessed it, or resolved one
   of its incidents from day 15 on. What counts is the day of the deed, not the day it was resolved.
+  A row that may be out of date has no mark.
 - A line that names nothing that has happened, or only what's resolved, costs nothing.
 - When he checks a loose line, he lists all the names that he heard and that have happened, in the
   diary's order. A "yes" does what the plain line with those names does.
