@@ -1081,3 +1081,35 @@ test "a question mark doesn't get in the way of looking back or asking" {
   expect game.enter("{line}?") == unmarked.enter(line)
   expect game == unmarked
 }
+
+test "an apology for the skillet doesn't spoil the rug that it messed up" {
+  var game = evening_of(18, :chores)
+  expect game.enter("sorry the skillet messed up the rug")
+    == checking("apologizing for the skillet")
+  _ = game.enter("yes")
+  expect game.resolved() == [(:skillet, :taken_back)]
+}
+
+test "he hears an apology for the skillet, with or without a \"let me\"" {
+  var game = evening_of(18, :chores)
+  line = each(
+    "sorry about the skillet mess",
+    "sorry the skillet melted",
+    "let me apologize for the skillet mess",
+    "Martin, let me apologize for the skillet",
+  )
+  expect game.enter(line) == checking("apologizing for the skillet")
+}
+
+test "he hears the skillet in a question" {
+  var game = evening_of(18, :chores)
+  expect game.refuses("ask about the skillet mess and the fern", "One thing at a time")
+  line = each("ask about the skillet mess", "ask about the skillet me and you share")
+  expect game.enter(line) == checking("asking about the skillet")
+}
+
+test "the diary finds the skillet mess" {
+  var game = evening_of(18, :chores)
+  entry = game.enter("diary skillet mess")
+  expect entry.starts_with("Day 17. ") and entry == game.enter("diary skillet")
+}
