@@ -133,6 +133,48 @@ test "every thing can be named, alone or with any other" {
   }
 }
 
+const openings: List<Text> = ["sorry", "ask", "diary", "guess", "let me apologize", "I won't talk"]
+
+const neighbors: List<Text> = [
+  "", " ", " the ", " about the ", " and ", " as well as the ", " as for ", " not ", " poor ",
+  " mess ", " me ", " let ", " money ", " apologize ", "'s ", "'t ", " 'n'", "’twas ", ",", ".",
+  "?", "—", "2",
+]
+
+type Neighbor = Int where 0 <= it < neighbors.size
+
+// Returns the command with that thing in place of whichever it names.
+fn swap_names(command: Command, thing: Thing) -> Command {
+  match command {
+    :plain(:ask(named, subjects)) => :plain(:ask(named.map(_ => thing), subjects))
+    :loose(:ask(named, subjects)) => :loose(:ask(named.map(_ => thing), subjects))
+    :plain(:sorry(named)) => :plain(:sorry(named.map(_ => thing)))
+    :loose(:sorry(named)) => :loose(:sorry(named.map(_ => thing)))
+    :diary(named, subjects) => :diary(named.map(_ => thing), subjects)
+    else => command
+  }
+}
+
+test "swapping one name for another changes only which thing he hears" (
+  before: [Neighbor; 2],
+  after: [Neighbor; 2],
+) {
+  end = after.map(at => neighbors[at]).join("")
+  for opening in openings {
+    start = "{opening} " + before.map(at => neighbors[at]).join("")
+    with_rug = parse("{start}rug{end}")
+    for thing in Thing.all {
+      line = "{start}{thing.name}{end}"
+      expect (line, parse(line)) == (line, swap_names(with_rug, thing))
+    }
+  }
+}
+
+test "a name is heard where it runs into an \"n't\"" {
+  expect heard("ask about the spoon’twas mine") == :ask([:spoon], [])
+  expect heard("ask about the rug'n'taxi") == :ask([:taxi, :rug], [])
+}
+
 fn expect_named(line: Str, named: [Thing]) {
   expect (line, heard(line)) == (line, Intent.sorry(named))
 }

@@ -72,6 +72,10 @@ const rewordings: List<(Text, Text)> = [
 ]
 
 pub fn read(line: Str) -> List<Word> {
+  // A name is heard just if it's a whole word of the line, whatever stands beside it.
+  spec typed = line.lower_ascii().bytes.chunks_by(c => c.is_letter())
+  claim every thing: Thing { result.has(:name(thing)) == typed.has(thing.name.bytes) }
+
   // The last space ends the last word.
   var text = line.lower_ascii() + " "
   for (wording, plain) in rewordings { text = text.replace(wording, plain) }
