@@ -24,6 +24,8 @@ None.
 15. A subject says "(no idea yet)" until one of its incidents is resolved, or I've rightly guessed
     it.
 16. A line with a question mark never ends the day or the game.
+17. He hears all 30 names alike. Swapping one name for another changes only which thing he hears,
+    whatever words stand beside it.
 
 ## Other rules that a player would notice
 - There are five subjects, in a ring: belongings, money, ambitions, company and chores. A choice

@@ -84,6 +84,8 @@ The ledge:
 Talking:
 - He listens from the day's choice until you sleep, quit or send him to bed. On the evening of an
   outburst, he won't discuss the thing that set it off.
+- Splitting a line into words finds each of the 30 names just if you typed it as a whole word,
+  whatever stands beside it. Which of those he takes the line to be about is only tested.
 - He goes to bed if you ask about something that's still waiting, take back a kindness or guess
   wrong, and for no other reason.
 - Talking changes an incident or sends him to bed only after a line that's read as plain, or a "yes"
@@ -119,8 +121,9 @@ At any time:
 
 ## What's only tested
 
-- Reading your line: splitting it into words, which command it is, whether it's plain, and which
-  things or subjects it names. He can mishear loose wording, which is why he checks.
+- Reading your line: its words other than names, which command it is, whether it's plain, and which
+  things or subjects it's about. That includes that swapping one name for another changes only which
+  thing he hears. He can mishear loose wording, which is why he checks.
 - All wording and printing. That includes whether a menu, a hint, an answer or a row of `wishes` has
   the right words for what it stands for.
 - What `diary` and `think` show. The list of unexplained hints is proved complete, but that `think`

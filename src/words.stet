@@ -54,9 +54,6 @@ table role(spelling: Str) -> Word? {
 
 // The spelling has to be in lower case.
 fn classify(spelling: Str) -> Word {
-  claim every thing: Thing { (result == :name(thing)) == (spelling == thing.name) }
-
-  if Thing.from_name(spelling) is some(thing) { return :name(thing) }
   role(spelling) else if spelling.ends_with("ing") { :gerund } else { :other }
 }
 
@@ -76,9 +73,32 @@ pub fn read(line: Str) -> List<Word> {
   spec typed = line.lower_ascii().bytes.chunks_by(c => c.is_letter())
   claim every thing: Thing { result.has(:name(thing)) == typed.has(thing.name.bytes) }
 
-  // The last space ends the last word.
-  var text = line.lower_ascii() + " "
-  for (wording, plain) in rewordings { text = text.replace(wording, plain) }
+  // The names are picked out first, since a rewording could cut into one, as in "skillet mess".
+  var words = List<Word>(), between = List<u8>()
+  lowered = line.lower_ascii()
+  for at, run in lowered.bytes.chunks_by(c => c.is_letter()) {
+    invariant every thing: Thing { words.has(:name(thing)) == typed[..at].has(thing.name.bytes) }
+
+    if run.utf8() is some(spelling) and Thing.from_name(spelling) is some(thing) {
+      words += read_between_names(between.utf8_lossy())
+      words.push(:name(thing))
+      between.clear()
+    } else {
+      between.extend(run)
+    }
+  }
+
+  between.push(' ')  // This ends the last word.
+  words + read_between_names(between.utf8_lossy())
+}
+
+// The text has to be in lower case, and can't end with a letter.
+fn read_between_names(take text: Text) -> List<Word> {
+  claim not result.any(is_name)
+
+  for (wording, plain) in rewordings {
+    if text.contains(wording) { text = text.replace(wording, plain) }
+  }
 
   var words = List<Word>(), spelling = ""
   for c in text.chars {
