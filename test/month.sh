@@ -42,6 +42,18 @@ test "$(grep -c '(no idea yet)$' wishes.txt)" = 5
 grep -q '^  money       (no idea yet)$' wishes.txt
 grep -q "That isn't something you can do here" wishes.txt
 
+# On day 18, a question mark after 10 MB of other marks, and then 10 MB about the skillet mess.
+{
+  for _ in $(seq 17); do printf '1\n\n'; done
+  echo 1
+  for verb in quit next; do long "$verb" '!' | tr -d '\n'; echo '?'; done
+  for verb in sorry ask diary; do long "$verb" 'about the skillet mess,'; done
+} | "$PROGRAM" --seed 6 > skillet.txt
+test "$(grep -c "That isn't something you can do here" skillet.txt)" = 2
+grep -q "You're apologizing for the skillet?" skillet.txt
+grep -q "You're asking about the skillet?" skillet.txt
+grep -q '^Day 17\. ' skillet.txt
+
 # The first scene has to arrive before anything is typed.
 mkfifo typed
 "$PROGRAM" --seed 6 < typed > live.txt &
