@@ -13,6 +13,106 @@ fn text_of(paragraphs: [Paragraph]) -> Text {
 
 fn Game.enter(edit self, line: Str) -> Text { text_of(@respond_to_line(line)) }
 
+fn Game.cause(edit self, feeling: Feeling) -> Text {
+  is_first = @deal.feeling_about(@today().thing, @today().menu[0]) == feeling
+  @enter(if is_first { "1" } else { "2" })
+}
+
+fn Game.skip_to(edit self, day: Int) {
+  while @day + 1 < day {
+    for line in ["sleep", "1"] { _ = @enter(line) }
+  }
+}
+
+// Returns the ending.
+fn Game.finish(edit self) -> Text {
+  @skip_to(28)
+  @enter("sleep")
+}
+
+// The only subjects that the news can concern with seed 6.
+const possible_news: List<Subject> = [:ambitions, :company, :chores]
+
+fn with_news(seed: Int, news: Subject) -> Game {
+  Game { deal: Deal { ..Deal.new(seed), news }, ledge: Ledge.new() }
+}
+
+// The evening of that day with seed 6, after saying nothing. The picks are the choices for the
+// first days, and any later day's is 1. Seed 6's own news is about chores.
+fn evening_of(day: Int, news: Subject = :chores, picks: [Int] = []) -> Game {
+  var game = with_news(6, news)
+  for at in 0..day {
+    if at > 0 { _ = game.enter("sleep") }
+    _ = game.enter("{picks.get(at) else 1}")
+  }
+
+  game
+}
+
+// With these picks, the lasagna is the only kindness of the first five days.
+const mostly_slights: List<Int> = [2, 2, 2, 2, 1]
+const only_kindnesses: List<Int> = [1, 2, 1, 1, 2]
+
+// Says one line each evening from day 15, and goes on to the evening after the last.
+fn after_guessing(lines: [Str]) -> Game {
+  var game = evening_of(15)
+  for at, line in lines {
+    _ = game.enter(line)
+    game.skip_to(16 + at)
+  }
+
+  game
+}
+
+fn Game.status(self, thing: Thing) -> Status? {
+  @ledge.incidents.first_where(incident => incident.thing == thing)?.status
+}
+
+fn Game.resolved(self) -> List<(Thing, Outcome)> {
+  @ledge.incidents.filter_map(past => if past.status is :resolved(outcome) {
+    (past.thing, outcome)
+  } else {
+    none
+  })
+}
+
+fn Game.refuses(edit self, line: Str, reason: Str) -> Bool {
+  before = self
+  @enter(line).contains(reason) and self == before
+}
+
+fn Game.tells_news(edit self, line: Str) -> Bool {
+  @enter(line).contains(text_of([news.told(@deal)])) and @phase == :evening
+}
+
+fn checking(words: Str) -> Text { "\"You're {words}?\"\n[yes or no]" }
+
+type Verb = ask | sorry | diary | think
+
+// What's said names recent days, since a thing picked at random has seldom happened.
+type DaysAgo = Int where 0 <= it <= 9
+data Turn { is_first: Bool, remarks: [(Verb, DaysAgo); 2] }
+
+// Most tests start from this evening.
+test "on day 5 the spoon brings down the taxi, the lasagna and the umbrella, whatever you pick" {
+  (picks, kindnesses): (List<Int>, List<Thing>) = each(
+    ([], [:taxi, :umbrella, :bicycle]),
+    (mostly_slights, [:lasagna]),
+    (only_kindnesses, [:taxi, :lasagna, :umbrella, :bicycle, :spoon]),
+  )
+  incidents = evening_of(5, picks: picks).ledge.incidents
+  expect incidents.filter(past => past.feeling == :kindness).map(past => past.thing) == kindnesses
+  expect incidents.map(past => (past.thing, past.status)) == [
+    (:taxi, :spoken(:spoon)),
+    (:lasagna, :spoken(:spoon)),
+    (:umbrella, :spoken(:spoon)),
+    (:bicycle, :waiting(2)),
+    (:spoon, :waiting(0)),
+  ]
+}
+
+expect with_news(6, :chores) == Game.new(6)
+
 test "a day can't be skipped, and a mistyped line changes nothing" {
   var game = Game.new(6)
   reply = game.enter(each("", "sleep", "0", "3", "-9223372036854775808", "help", "dance"))
@@ -38,8 +138,7 @@ test "the help lists \"wishes\"" {
 }
 
 test "a day's choice is only made once" {
-  var game = Game.new(6)
-  _ = game.enter("1")
+  var game = evening_of(1)
   before = game
   expect game.enter(each("1", "2")).starts_with("What's done is done.")
   expect game == before
@@ -59,39 +158,17 @@ test "one of the two choices is a slight, and you can't tell which from his repl
   expect first.ledge.incidents[0].feeling != second.ledge.incidents[0].feeling
 }
 
-fn Game.cause(edit self, feeling: Feeling) -> Text {
-  is_first = @deal.feeling_about(@today().thing, @today().menu[0]) == feeling
-  @enter(if is_first { "1" } else { "2" })
-}
-
-fn Game.status(self, thing: Thing) -> Status? {
-  @ledge.incidents.first_where(incident => incident.thing == thing)?.status
-}
-
-// The evening of day 5. The taxi, the umbrella and the one kindness, the lasagna, have just fallen.
-// The bicycle and the spoon are waiting.
-fn after_the_spoon() -> Game {
-  var game = Game.new(6)
-  for feeling in [Feeling.slight, :kindness, :slight, :slight] {
-    _ = game.cause(feeling)
-    _ = game.enter("")
-  }
-
-  _ = game.cause(:slight)
-  game
-}
-
 test "it isn't about the spoon, until the next day" {
-  var game = after_the_spoon()
+  var game = evening_of(5, picks: mostly_slights)
   expect game.enter(each("ask spoon", "sorry spoon")).contains("It isn't about the spoon.")
-  expect game == after_the_spoon()
+  expect game == evening_of(5, picks: mostly_slights)
 
   for line in ["", "1", "sorry spoon"] { _ = game.enter(line) }
   expect game.status(:spoon) == :resolved(:caught)
 }
 
 test "he keeps talking for as long as you ask about the right things" {
-  var game = after_the_spoon()
+  var game = evening_of(5, picks: mostly_slights)
   expect game.enter("ask taxi").contains("That's the taxi cleared away.")
   expect game.enter("ask taxi").contains("We've done the taxi")
   _ = game.enter("ask lasagna")
@@ -100,32 +177,25 @@ test "he keeps talking for as long as you ask about the right things" {
 }
 
 test "he answers for the choice that you really made" {
-  var game = Game.new(6)
   number = each(1, 2)
   taxi = scene_of(:taxi)
-  menu = text_of([game.prompt()])
+  menu = text_of([Game.new(6).prompt()])
   chosen = if menu.contains("{number}  {taxi.polite.deed}") { taxi.polite } else { taxi.familiar }
-  _ = game.enter("{number}")
-  for line in ["", "1", "", "1", "", "1", "", "1"] { _ = game.enter(line) }
 
+  var game = evening_of(5, picks: [number])
   was_slight = game.ledge.incidents[0].feeling == :slight
   expect game.enter("ask taxi")
     .contains(text_of([:prose(if was_slight { chosen.hurt } else { chosen.glad })]))
 }
 
 test "a flood of gratitude names each kindness that it brings down" {
-  var game = Game.new(6)
-  for _ in 0..5 {
-    _ = game.enter("")
-    _ = game.cause(:kindness)
-  }
-
+  var game = evening_of(5, picks: only_kindnesses)
   flood = game.enter("ask taxi")
   expect flood.contains("And the bicycle!") and flood.contains("Oh, and the spoon!")
 }
 
 test "a misstep ends the evening, and you can try again tomorrow" {
-  var game = after_the_spoon()
+  var game = evening_of(5, picks: mostly_slights)
   expect game.enter(each("ask bicycle", "sorry lasagna")).contains("gone to bed")
   before = game
   expect game.enter(each("ask taxi", "sorry taxi")).starts_with("He snores")
@@ -138,13 +208,13 @@ test "a misstep ends the evening, and you can try again tomorrow" {
 }
 
 test "a vague line, or one about the future, costs nothing and clears nothing" {
-  var game = after_the_spoon()
+  var game = evening_of(5, picks: mostly_slights)
   _ = game.enter(each("sorry for everything", "sorry fern", "ask", "ask fern", "ask taxi umbrella"))
-  expect game == after_the_spoon()
+  expect game == evening_of(5, picks: mostly_slights)
 }
 
 test "an apology clears what it names, and not the rest of the outburst" {
-  var game = after_the_spoon()
+  var game = evening_of(5, picks: mostly_slights)
   reply = game.enter("sorry about the taxi, the bicycle and the spoon")
   expect reply.contains("The taxi. Yes.") and reply.contains("The bicycle? I hadn't")
   expect reply.contains("It isn't about the spoon.")
@@ -153,7 +223,7 @@ test "an apology clears what it names, and not the rest of the outburst" {
 }
 
 test "an apology leaves alone what the line only mentions" {
-  var game = after_the_spoon(), plain = after_the_spoon()
+  var game = evening_of(5, picks: mostly_slights), plain = evening_of(5, picks: mostly_slights)
   line = each("I liked the lasagna. Sorry about the taxi", "sorry for taxi and not my umbrella")
   _ = game.enter(line)
   expect game.enter("yes") == plain.enter("sorry taxi")
@@ -161,13 +231,13 @@ test "an apology leaves alone what the line only mentions" {
 }
 
 test "a refusal to apologize changes nothing" {
-  var game = after_the_spoon()
+  var game = evening_of(5, picks: mostly_slights)
   expect game.enter("I won't apologize for the taxi").contains("Nothing has been cleared.")
-  expect game == after_the_spoon()
+  expect game == evening_of(5, picks: mostly_slights)
 }
 
 test "wondering about an apology, or demanding one, doesn't spoil a kindness" {
-  var game = after_the_spoon()
+  var game = evening_of(5, picks: mostly_slights)
   line = each(
     "Should I apologize for the lasagna, or ask about it?",
     "Sorry for the lasagna!?",
@@ -176,11 +246,11 @@ test "wondering about an apology, or demanding one, doesn't spoil a kindness" {
     "I would apologize for the lasagna, but I'm not sorry",
   )
   expect game.enter(line).contains("Nothing has been cleared.")
-  expect game == after_the_spoon()
+  expect game == evening_of(5, picks: mostly_slights)
 }
 
 test "praise that follows an apology doesn't spoil a kindness" {
-  var game = after_the_spoon(), plain = after_the_spoon()
+  var game = evening_of(5, picks: mostly_slights), plain = evening_of(5, picks: mostly_slights)
   praise = each(
     "the lasagna and the rug were great",
     "as for the lasagna, I loved it",
@@ -194,23 +264,23 @@ test "praise that follows an apology doesn't spoil a kindness" {
 }
 
 test "a kindness that's set aside isn't spoiled, even if nothing else is named" {
-  var game = after_the_spoon()
+  var game = evening_of(5, picks: mostly_slights)
   expect game.enter("sorry for the cab not really the lasagna")
     .contains("Nothing has been cleared.")
-  expect game == after_the_spoon()
+  expect game == evening_of(5, picks: mostly_slights)
 }
 
 test "a line that has the word \"ask\" or \"talk\" isn't always a question" {
-  var game = after_the_spoon()
+  var game = evening_of(5, picks: mostly_slights)
   _ = game.enter(each("I won't ask about the taxi", "I don't want to talk about the bicycle"))
-  expect game == after_the_spoon()
+  expect game == evening_of(5, picks: mostly_slights)
 
   for line in ["Can we talk? I'm sorry about the bicycle", "yes"] { _ = game.enter(line) }
   expect game.status(:bicycle) == :resolved(:caught) and game.phase == :evening
 }
 
 test "the diary shows what you did, and not how he took it or whether it fell" {
-  var game = after_the_spoon()
+  var game = evening_of(5, picks: mostly_slights)
   _ = game.enter("ask taxi")
   expect game.enter(each("diary", "diary fern")) == """
      1  taxi         (cleared)
@@ -225,7 +295,7 @@ test "the diary shows what you did, and not how he took it or whether it fell" {
 }
 
 test "the diary says how each incident was resolved" {
-  var game = after_the_spoon()
+  var game = evening_of(5, picks: mostly_slights)
   (line, row) = each(
     ("sorry bicycle", "bicycle      (caught in time)"),
     ("ask lasagna", "lasagna      (thanked)"),
@@ -256,7 +326,7 @@ test "each day, the diary has the deed that you picked, and his reply hides how 
 }
 
 test "thinking brings back just the hints that are still unexplained" {
-  var game = after_the_spoon()
+  var game = evening_of(5, picks: mostly_slights)
   _ = game.enter("ask taxi")
   thought = game.enter("think")
   expect thought.contains("the last corner of the spoon") and thought.contains("wooden beak")
@@ -267,7 +337,7 @@ test "thinking brings back just the hints that are still unexplained" {
 }
 
 test "the ending shows each incident once, and adds them up" {
-  var game = after_the_spoon()
+  var game = evening_of(5, picks: mostly_slights)
   _ = game.enter("ask lasagna")
   expect text_of(ending.narrate(game.ledge, game.deal, game.guesses)).ends_with("""
     Still waiting (2):
@@ -316,12 +386,6 @@ test "the closer you listen, the better it usually ends" {
   expect endings.count(reached => reached == usual) > 60
 }
 
-type Verb = ask | sorry | diary | think
-
-// What's said names recent days, since a thing picked at random has seldom happened.
-type DaysAgo = Int where 0 <= it <= 9
-data Turn { is_first: Bool, remarks: [(Verb, DaysAgo); 2] }
-
 test "any month ends, with each hint printed and every line fitting a terminal" (
   seed: Int,
   turns: [Turn; 28],
@@ -350,14 +414,6 @@ test "any month ends, with each hint printed and every line fitting a terminal" 
   expect page.lines(transcript).all(line => line.size < 80)
 }
 
-// The evening of day 5 again. The taxi and the umbrella are kindnesses that fell, the lasagna is a
-// slight that fell, the bicycle is a waiting kindness, and the spoon is the trifle.
-fn after_first_choices() -> Game {
-  var game = Game.new(6)
-  for line in ["1", "", "1", "", "1", "", "1", "", "1"] { _ = game.enter(line) }
-  game
-}
-
 const misheard_apologies: List<Text> = [
   "sorry about the bike thanks for the taxi",
   "sorry for everything minus the taxi",
@@ -367,10 +423,10 @@ const misheard_apologies: List<Text> = [
 const misheard_question = "ask about the river, not the bicycle"
 
 test "a line that he mishears doesn't spoil a kindness or cost the evening" {
-  var game = after_first_choices()
+  var game = evening_of(5)
   _ = game.enter(each(misheard_apologies + [misheard_question]))
   expect game.phase == :evening
-  expect game.ledge == after_first_choices().ledge
+  expect game.ledge == evening_of(5).ledge
 }
 
 // No plain line has any of these words.
@@ -381,7 +437,7 @@ test "no line with a stray word in it costs anything by itself" (
   first: (Gap, Stray),
   more: List<(Gap, Stray)>,
 ) {
-  before = after_first_choices()
+  before = evening_of(5)
   for incident in before.ledge.incidents {
     for verb in ["ask", "sorry", "apologize"] {
       var words: List<Str> = [verb, "about", "the", incident.thing.name]
@@ -394,31 +450,21 @@ test "no line with a stray word in it costs anything by itself" (
   }
 }
 
-fn checking(words: Str) -> Text { "\"You're {words}?\"\n[yes or no]" }
-
-fn Game.resolved(self) -> List<(Thing, Outcome)> {
-  @ledge.incidents.filter_map(past => if past.status is :resolved(outcome) {
-    (past.thing, outcome)
-  } else {
-    none
-  })
-}
-
 test "after a no, the kindness can still be thanked" {
-  var game = after_first_choices()
+  var game = evening_of(5)
   expect game.enter(each(misheard_apologies)) == checking("apologizing for the taxi")
   _ = game.enter("no")
-  expect game == after_first_choices()
+  expect game == evening_of(5)
 
   _ = game.enter("ask about the taxi")
   expect game.resolved() == [(:taxi, :thanked), (:bicycle, :thanked)]
 }
 
 test "an empty line drops his check without ending the day" {
-  var game = after_first_choices()
+  var game = evening_of(5)
   expect game.enter(misheard_question) == checking("asking about the bicycle")
   _ = game.enter("")
-  expect game == after_first_choices()
+  expect game == evening_of(5)
 
   _ = game.enter(misheard_question)
   expect game.enter("yes").contains("That's fine")
@@ -426,7 +472,7 @@ test "an empty line drops his check without ending the day" {
 }
 
 test "a yes counts once" {
-  var game = after_first_choices()
+  var game = evening_of(5)
   expect game.enter("I'm sorry I ate your lasagna") == checking("apologizing for the lasagna")
   _ = game.enter("Yes.")
   expect game.resolved() == [(:lasagna, :cleared)]
@@ -437,23 +483,23 @@ test "a yes counts once" {
 }
 
 test "a plain apology counts at once" {
-  var game = after_first_choices()
+  var game = evening_of(5)
   _ = game.enter("I'm sorry for the lasagna, and about your UMBRELLA.")
   expect game.resolved() == [(:lasagna, :cleared), (:umbrella, :taken_back)]
   expect game.phase == :night
 }
 
 test "a yes with more to it drops his check" {
-  var game = after_first_choices()
+  var game = evening_of(5)
   expect game.enter("sorry lasagna taxi") == checking("apologizing for the taxi and the lasagna")
   for line in ["yes but not the taxi", "yes"] {
     _ = game.enter(line)
-    expect game == after_first_choices()
+    expect game == evening_of(5)
   }
 }
 
 test "a plain line takes the place of the one that he was checking" {
-  var game = after_first_choices()
+  var game = evening_of(5)
   expect game.enter("can we talk about the taxi?") == checking("asking about the taxi")
   for line in ["sorry lasagna", "yes"] {
     _ = game.enter(line)
@@ -465,7 +511,7 @@ test "a plain line takes the place of the one that he was checking" {
 }
 
 test "any line but an answer is handled as if he hadn't been checking" {
-  var game = after_first_choices(), unchecked = after_first_choices()
+  var game = evening_of(5), unchecked = evening_of(5)
   _ = game.enter("so sorry about the taxi")
   line = each("diary", "think", "help", "sleep", "quit", "1", "yes?", "sorry", "talk umbrella")
   for typed in [line, "yes"] {
@@ -475,7 +521,7 @@ test "any line but an answer is handled as if he hadn't been checking" {
 }
 
 test "he doesn't check a line that can change nothing" {
-  var game = after_first_choices()
+  var game = evening_of(5)
   (earlier, line, answer) = each(
     ("think", "I'm sorry I used your spoon", "It isn't about the spoon."),
     ("think", "I'm sorry I watered your fern", "Sorry for what, exactly?"),
@@ -493,7 +539,7 @@ test "he doesn't check a line that can change nothing" {
 }
 
 test "he says back all that has happened, even what's resolved and the trifle" {
-  var game = after_first_choices()
+  var game = evening_of(5)
   _ = game.enter("ask taxi")
   expect game.enter("sorry spoon fern lasagna taxi")
     == checking("apologizing for the taxi, the lasagna and the spoon")
@@ -530,33 +576,6 @@ test "in any month, a loose line and a yes do what the plain line does, and a no
   }
 }
 
-// The only subjects that the news can concern with seed 6.
-const possible_news: List<Subject> = [:ambitions, :company, :chores]
-
-fn with_news(seed: Int, news: Subject) -> Game {
-  Game { deal: Deal { ..Deal.new(seed), news }, ledge: Ledge.new() }
-}
-
-// The evening of that day with seed 6, after choosing 1 each day and saying nothing.
-fn evening_of(day: Int, news: Subject) -> Game {
-  var game = with_news(6, news)
-  _ = game.enter("1")
-  game.skip_to(day)
-  game
-}
-
-fn Game.skip_to(edit self, day: Int) {
-  while @day + 1 < day {
-    for line in ["sleep", "1"] { _ = @enter(line) }
-  }
-}
-
-// Returns the ending.
-fn Game.finish(edit self) -> Text {
-  @skip_to(28)
-  @enter("sleep")
-}
-
 test "the news changes the score, but not when things fall" {
   (news, warmth) = each((Subject.ambitions, -23), (Subject.company, -11), (Subject.chores, -10))
   var game = evening_of(1, news)
@@ -591,15 +610,6 @@ fn Game.ends_warmer_by(edit self, extra: Int) -> Bool {
   }
 
   @finish().contains("Warmth: {silent + extra}. ")
-}
-
-fn Game.refuses(edit self, line: Str, reason: Str) -> Bool {
-  before = self
-  @enter(line).contains(reason) and self == before
-}
-
-fn Game.tells_news(edit self, line: Str) -> Bool {
-  @enter(line).contains(text_of([news.told(@deal)])) and @phase == :evening
 }
 
 test "a guess before day 15 changes nothing" {
@@ -657,22 +667,11 @@ test "after two wrong guesses he won't discuss it, and they cost no warmth" {
   expect game.ends_warmer_by(0)
 }
 
-// Says one line each evening from day 15, and goes on to the evening after the last.
-fn after_guessing(lines: [Str]) -> Game {
-  var game = evening_of(15, :chores)
-  for at, line in lines {
-    _ = game.enter(line)
-    game.skip_to(16 + at)
-  }
-
-  game
-}
-
 test "the prompt offers a guess while you have one left" {
   (game, is_offered) = each(
-    (evening_of(14, :chores), false),
-    (evening_of(15, :chores), true),
-    (evening_of(28, :chores), true),
+    (evening_of(14), false),
+    (evening_of(15), true),
+    (evening_of(28), true),
     (after_guessing(["guess money"]), true),
     (after_guessing(["guess chores"]), false),
     (after_guessing(["guess money", "guess company"]), false),
@@ -707,7 +706,7 @@ test "he checks a loose guess, and only a yes uses it" {
 
 test "he doesn't check a guess that wouldn't count" {
   var game = each(
-    evening_of(14, :chores),
+    evening_of(14),
     after_guessing(["guess money"]),
     after_guessing(["guess chores"]),
     after_guessing(["guess belongings", "guess company"]),
@@ -770,13 +769,13 @@ test "a question about a subject is free, and points to guessing" {
 }
 
 test "a question doesn't point to guessing unless you could guess, and it has only a subject" {
-  var game = evening_of(14, :chores)
+  var game = evening_of(14)
   expect game.refuses("ask about money", "About what?")
 
   game = each(after_guessing(["guess chores"]), after_guessing(["guess money", "guess company"]))
   expect game.refuses("ask about money", "About what?")
 
-  game = evening_of(15, :chores)
+  game = evening_of(15)
   expect game.refuses("ask about it", "About what?")
   expect game.enter("ask about the taxi money") == checking("asking about the taxi")
   _ = game.enter("guess money")
@@ -800,7 +799,7 @@ test "a subject's list has its deeds and outcomes, on either side of the phone c
 }
 
 test "the phone call is marked from the morning of day 15" {
-  var game = evening_of(14, :chores)
+  var game = evening_of(14)
   expect not game.enter("diary belongings").contains("phone call")
   _ = game.enter("")
   expect text_of(game.read_diary([], [:belongings]))
@@ -892,7 +891,7 @@ test "on the first morning you have no idea what he wants" {
 }
 
 test "an incident that's only spoken doesn't show his wish, and clearing it does" {
-  var game = after_first_choices()
+  var game = evening_of(5)
   game.expect_wishes([])
   _ = game.enter("ask lasagna")
   game.expect_wishes([(:belongings, "leave his things alone")])
@@ -900,8 +899,8 @@ test "an incident that's only spoken doesn't show his wish, and clearing it does
 }
 
 test "asking about an incident that's waiting doesn't show his wish" {
-  var game = Game.new(6)
-  for line in ["1", "ask taxi"] { _ = game.enter(line) }
+  var game = evening_of(1)
+  _ = game.enter("ask taxi")
   expect game.phase == :night
   game.expect_wishes([])
 }
@@ -941,7 +940,7 @@ fn after_two_apologies(news: Subject) -> Game {
 }
 
 test "a right guess shows just the new wish, whether or not you knew the old one" {
-  var game = evening_of(15, :chores)
+  var game = evening_of(15)
   expect game.tells_news("guess chores")
   game.expect_wishes([(:chores, "trust him with his own jobs")])
 
@@ -956,11 +955,11 @@ test "wrong guesses show no wish" {
 }
 
 test "looking up his wishes drops his check" {
-  var game = after_first_choices(), unchecked = after_first_choices()
+  var game = evening_of(5), unchecked = evening_of(5)
   expect game.enter("I'm so sorry for the lasagna") == checking("apologizing for the lasagna")
   expect game.enter("wishes") == unchecked.enter("wishes")
   expect game.enter("yes").starts_with("Martin isn't waiting for an answer.")
-  expect game == after_first_choices()
+  expect game == evening_of(5)
 }
 
 test "the phone call doesn't turn a wish in the list, which would give the news away" {
@@ -1035,7 +1034,7 @@ fn Game.unknown_answer(self) -> Text {
 }
 
 test "wondering aloud on the last evening loses neither the last talk nor the ending" {
-  var game = evening_of(28, :chores)
+  var game = evening_of(28)
   before = game
   line = each("quit?", "next?", "exit?", "quit?!", "?quit", "sleep?", "go to bed?")
   expect game.enter(line) == before.unknown_answer()
@@ -1045,7 +1044,7 @@ test "wondering aloud on the last evening loses neither the last talk nor the en
 }
 
 test "wondering aloud in the morning gets the day's choices again" {
-  var game = evening_of(4, :chores)
+  var game = evening_of(4)
   _ = game.enter("")
   before = game
   expect game.enter(each("quit?", "next?")) == before.unknown_answer()
@@ -1053,7 +1052,7 @@ test "wondering aloud in the morning gets the day's choices again" {
 }
 
 test "wondering aloud at night leaves him in bed" {
-  var game = evening_of(1, :chores)
+  var game = evening_of(1)
   _ = game.enter("ask taxi")
   before = game
   expect game.enter("bed?") == before.unknown_answer()
@@ -1062,28 +1061,28 @@ test "wondering aloud at night leaves him in bed" {
 }
 
 test "wondering aloud drops his check" {
-  var game = after_first_choices()
+  var game = evening_of(5)
   expect game.enter("I'm so sorry for the lasagna") == checking("apologizing for the lasagna")
-  expect game.enter("quit?") == after_first_choices().unknown_answer()
+  expect game.enter("quit?") == evening_of(5).unknown_answer()
   expect game.enter("yes").starts_with("Martin isn't waiting for an answer.")
-  expect game == after_first_choices()
+  expect game == evening_of(5)
 }
 
 test "with no question mark, sleeping and leaving need no confirming" {
-  var sleeper = after_first_choices(), leaver = after_first_choices()
+  var sleeper = evening_of(5), leaver = evening_of(5)
   expect sleeper.enter(each("Next!", "bed", "goodnight", "go to bed.")).starts_with("--- Day 6 ")
   expect leaver.enter(each("QUIT!", "exit")).starts_with("You slip out") and leaver.phase == :over
 }
 
 test "a question mark doesn't get in the way of looking back or asking" {
-  var game = after_first_choices(), unmarked = after_first_choices()
+  var game = evening_of(5), unmarked = evening_of(5)
   line = each("help", "think", "wishes", "diary", "ask lasagna")
   expect game.enter("{line}?") == unmarked.enter(line)
   expect game == unmarked
 }
 
 test "an apology for the skillet doesn't spoil the rug that it messed up" {
-  var game = evening_of(18, :chores)
+  var game = evening_of(18)
   expect game.enter("sorry the skillet messed up the rug")
     == checking("apologizing for the skillet")
   _ = game.enter("yes")
@@ -1091,7 +1090,7 @@ test "an apology for the skillet doesn't spoil the rug that it messed up" {
 }
 
 test "he hears an apology for the skillet, with or without a \"let me\"" {
-  var game = evening_of(18, :chores)
+  var game = evening_of(18)
   line = each(
     "sorry about the skillet mess",
     "sorry the skillet melted",
@@ -1102,14 +1101,14 @@ test "he hears an apology for the skillet, with or without a \"let me\"" {
 }
 
 test "he hears the skillet in a question" {
-  var game = evening_of(18, :chores)
+  var game = evening_of(18)
   expect game.refuses("ask about the skillet mess and the fern", "One thing at a time")
   line = each("ask about the skillet mess", "ask about the skillet me and you share")
   expect game.enter(line) == checking("asking about the skillet")
 }
 
 test "the diary finds the skillet mess" {
-  var game = evening_of(18, :chores)
+  var game = evening_of(18)
   entry = game.enter("diary skillet mess")
   expect entry.starts_with("Day 17. ") and entry == game.enter("diary skillet")
 }
