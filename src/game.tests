@@ -76,13 +76,30 @@ fn Game.resolved(self) -> List<(Thing, Outcome)> {
   })
 }
 
-fn Game.refuses(edit self, line: Str, reason: Str) -> Bool {
-  before = self
-  @enter(line).contains(reason) and self == before
+// Expects the line to change nothing, and returns its answer.
+fn Game.free_answer(self, line: Str) -> Text {
+  var after = copy self
+  answer = after.enter(line)
+  expect after == self
+  answer
 }
+
+fn Game.refuses(self, line: Str, reason: Str) -> Bool { @free_answer(line).contains(reason) }
 
 fn Game.tells_news(edit self, line: Str) -> Bool {
   @enter(line).contains(text_of([news.told(@deal)])) and @phase == :evening
+}
+
+// Plays out the month, and compares its score with that of one with no talk.
+fn Game.ends_warmer_by(edit self, extra: Int) -> Bool {
+  silent = match @deal.news {
+    :ambitions => -23
+    :company => -11
+    :chores => -10
+    else => panic("seed 6 can't have that news")
+  }
+
+  @finish().contains("Warmth: {silent + extra}. ")
 }
 
 fn checking(words: Str) -> Text { "\"You're {words}?\"\n[yes or no]" }
@@ -114,9 +131,8 @@ test "on day 5 the spoon brings down the taxi, the lasagna and the umbrella, wha
 expect with_news(6, :chores) == Game.new(6)
 
 test "a day can't be skipped, and a mistyped line changes nothing" {
-  var game = Game.new(6)
-  reply = game.enter(each("", "sleep", "0", "3", "-9223372036854775808", "help", "dance"))
-  expect game == Game.new(6)
+  game = Game.new(6)
+  reply = game.free_answer(each("", "sleep", "0", "3", "-9223372036854775808", "help", "dance"))
   expect reply.ends_with(text_of([game.prompt()]))
 }
 
@@ -138,18 +154,15 @@ test "the help lists \"wishes\"" {
 }
 
 test "a day's choice is only made once" {
-  var game = evening_of(1)
-  before = game
-  expect game.enter(each("1", "2")).starts_with("What's done is done.")
-  expect game == before
+  game = evening_of(1)
+  expect game.free_answer(each("1", "2")).starts_with("What's done is done.")
 }
 
 test "a game that's over stays over" {
   var game = Game.new(6)
   _ = game.enter("quit")
-  before = game
-  _ = game.enter(each("sleep", "1", "ask taxi", "sorry taxi"))
-  expect game == before and game.phase == :over
+  expect game.phase == :over
+  _ = game.free_answer(each("sleep", "1", "ask taxi", "sorry taxi"))
 }
 
 test "one of the two choices is a slight, and you can't tell which from his reply" (seed: Int) {
@@ -160,8 +173,7 @@ test "one of the two choices is a slight, and you can't tell which from his repl
 
 test "it isn't about the spoon, until the next day" {
   var game = evening_of(5, picks: mostly_slights)
-  expect game.enter(each("ask spoon", "sorry spoon")).contains("It isn't about the spoon.")
-  expect game == evening_of(5, picks: mostly_slights)
+  expect game.refuses(each("ask spoon", "sorry spoon"), "It isn't about the spoon.")
 
   for line in ["", "1", "sorry spoon"] { _ = game.enter(line) }
   expect game.status(:spoon) == :resolved(:caught)
@@ -197,20 +209,19 @@ test "a flood of gratitude names each kindness that it brings down" {
 test "a misstep ends the evening, and you can try again tomorrow" {
   var game = evening_of(5, picks: mostly_slights)
   expect game.enter(each("ask bicycle", "sorry lasagna")).contains("gone to bed")
-  before = game
-  expect game.enter(each("ask taxi", "sorry taxi")).starts_with("He snores")
-  expect game == before
+  expect game.free_answer(each("ask taxi", "sorry taxi")).starts_with("He snores")
 
   _ = game.enter("")
-  expect game.enter("ask taxi").starts_with("You can talk this evening.")
+  expect game.free_answer("ask taxi").starts_with("You can talk this evening.")
   _ = game.enter("1")
   expect game.enter("ask taxi").contains("cleared away")
 }
 
 test "a vague line, or one about the future, costs nothing and clears nothing" {
-  var game = evening_of(5, picks: mostly_slights)
-  _ = game.enter(each("sorry for everything", "sorry fern", "ask", "ask fern", "ask taxi umbrella"))
-  expect game == evening_of(5, picks: mostly_slights)
+  game = evening_of(5, picks: mostly_slights)
+  expect game.refuses(each("sorry for everything", "sorry fern"), "Sorry for what, exactly?")
+  expect game.refuses(each("ask", "ask fern"), "About what?")
+  expect game.refuses("ask taxi umbrella", "One thing at a time")
 }
 
 test "an apology clears what it names, and not the rest of the outburst" {
@@ -232,8 +243,7 @@ test "an apology leaves alone what the line only mentions" {
 
 test "a refusal to apologize changes nothing" {
   var game = evening_of(5, picks: mostly_slights)
-  expect game.enter("I won't apologize for the taxi").contains("Nothing has been cleared.")
-  expect game == evening_of(5, picks: mostly_slights)
+  expect game.refuses("I won't apologize for the taxi", "Nothing has been cleared.")
 }
 
 test "wondering about an apology, or demanding one, doesn't spoil a kindness" {
@@ -245,8 +255,7 @@ test "wondering about an apology, or demanding one, doesn't spoil a kindness" {
     "Martin should apologize for the lasagna",
     "I would apologize for the lasagna, but I'm not sorry",
   )
-  expect game.enter(line).contains("Nothing has been cleared.")
-  expect game == evening_of(5, picks: mostly_slights)
+  expect game.refuses(line, "Nothing has been cleared.")
 }
 
 test "praise that follows an apology doesn't spoil a kindness" {
@@ -265,15 +274,13 @@ test "praise that follows an apology doesn't spoil a kindness" {
 
 test "a kindness that's set aside isn't spoiled, even if nothing else is named" {
   var game = evening_of(5, picks: mostly_slights)
-  expect game.enter("sorry for the cab not really the lasagna")
-    .contains("Nothing has been cleared.")
-  expect game == evening_of(5, picks: mostly_slights)
+  expect game.refuses("sorry for the cab not really the lasagna", "Nothing has been cleared.")
 }
 
 test "a line that has the word \"ask\" or \"talk\" isn't always a question" {
   var game = evening_of(5, picks: mostly_slights)
-  _ = game.enter(each("I won't ask about the taxi", "I don't want to talk about the bicycle"))
-  expect game == evening_of(5, picks: mostly_slights)
+  declined = each("I won't ask about the taxi", "I don't want to talk about the bicycle")
+  expect game.refuses(declined, "About what?")
 
   for line in ["Can we talk? I'm sorry about the bicycle", "yes"] { _ = game.enter(line) }
   expect game.status(:bicycle) == :resolved(:caught) and game.phase == :evening
@@ -305,22 +312,17 @@ test "the diary says how each incident was resolved" {
   expect game.enter("diary").contains(row)
 }
 
-test "each day, the diary has the deed that you picked, and his reply hides how he took it" (
+test "each day, neither his reply nor thinking shows how he took your choice" (
   seed: Int,
   picks: [Bool; 28],
 ) {
   var game = Game.new(seed)
   for is_first in picks {
-    :rows(menu) = game.prompt() else panic("the morning has a menu")
     (number, other_number) = if is_first { (1, 2) } else { (2, 1) }
     var other = copy game
     expect game.enter("{number}") == other.enter("{other_number}")
     expect game.enter("think") == other.enter("think")
     expect game.ledge.incidents.last()?.feeling != other.ledge.incidents.last()?.feeling
-
-    deed = menu[number - 1].trim_prefix("{number}  ")
-    expect text_of(game.read_diary([])).ends_with(deed)
-    expect text_of(game.read_diary([game.today().thing])).ends_with(deed)
     _ = game.enter("")
   }
 }
@@ -476,10 +478,7 @@ test "a yes counts once" {
   expect game.enter("I'm sorry I ate your lasagna") == checking("apologizing for the lasagna")
   _ = game.enter("Yes.")
   expect game.resolved() == [(:lasagna, :cleared)]
-
-  before = game
-  expect game.enter("yes").starts_with("Martin isn't waiting for an answer.")
-  expect game == before
+  expect game.free_answer("yes").starts_with("Martin isn't waiting for an answer.")
 }
 
 test "a plain apology counts at once" {
@@ -533,9 +532,7 @@ test "he doesn't check a line that can change nothing" {
     ("ask bicycle", "so sorry about the taxi", "He snores"),
   )
   _ = game.enter(earlier)
-  before = game
-  expect game.enter(line).contains(answer)
-  expect game == before
+  expect game.refuses(line, answer)
 }
 
 test "he says back all that has happened, even what's resolved and the trifle" {
@@ -577,9 +574,8 @@ test "in any month, a loose line and a yes do what the plain line does, and a no
 }
 
 test "the news changes the score, but not when things fall" {
-  (news, warmth) = each((Subject.ambitions, -23), (Subject.company, -11), (Subject.chores, -10))
-  var game = evening_of(1, news)
-  expect game.finish().contains("Warmth: {warmth}. ")
+  var game = evening_of(1, each(possible_news))
+  expect game.ends_warmer_by(0)
   expect game.outburst_trifles == [5, 12, 17, 20, 23, 25].map(day => game.deal.days[day - 1].thing)
 }
 
@@ -601,22 +597,11 @@ test "what you do after the news goes by his new wish" {
   expect text_of(game.read_diary([:cupcake])).ends_with("You burst in, singing.")
 }
 
-// The ending's score, against that of a month with no talk.
-fn Game.ends_warmer_by(edit self, extra: Int) -> Bool {
-  silent = match @deal.news {
-    :ambitions => -23
-    :company => -11
-    else => -10
-  }
-
-  @finish().contains("Warmth: {silent + extra}. ")
-}
-
 test "a guess before day 15 changes nothing" {
   subject = each(possible_news)
   var game = evening_of(14, subject)
   expect game.refuses("guess {subject.name}", "nothing to guess yet")
-  expect game.enter("guess {subject.name}") == game.enter("guess money")
+  expect game.free_answer("guess {subject.name}") == game.free_answer("guess money")
 }
 
 test "a right first guess gets the news, and is worth 4 once" {
@@ -711,9 +696,7 @@ test "he doesn't check a guess that wouldn't count" {
     after_guessing(["guess chores"]),
     after_guessing(["guess belongings", "guess company"]),
   )
-  before = game
-  expect game.enter("I guess it's money") == game.enter("guess money")
-  expect game == before
+  expect game.free_answer("I guess it's money") == game.free_answer("guess money")
 }
 
 fn Game.thanked(self) -> List<Thing> {
@@ -827,11 +810,14 @@ test "the diary keeps every deed that you picked, whatever the news is about" (
   for is_first in picks {
     :rows(menu) = game.prompt() else panic("the morning has a menu")
     number = if is_first { 1 } else { 2 }
-    deeds.push((game.today().thing, menu[number - 1].trim_prefix("{number}  ")))
+    picked = menu[number - 1].trim_prefix("{number}  ")
+    deeds.push((game.today().thing, picked))
     _ = game.respond(:choose(number))
     _ = other.respond(:choose(number))
 
     for (thing, deed) in deeds { expect text_of(game.read_diary([thing])).ends_with(deed) }
+    expect text_of(other.read_diary([other.today().thing])).ends_with(picked)
+    expect text_of(game.read_diary([])).ends_with(picked)
     expect game.read_diary([]) == other.read_diary([])
     expect game.read_diary([], Subject.all) == other.read_diary([], Subject.all)
     _ = game.respond(:sleep)
@@ -881,9 +867,7 @@ fn Game.expect_wishes(self, known: [(Subject, Str)], line: Str = "wishes") {
     rows.add("{name.pad_end(12)}{wish}\n")
   }
 
-  var game = copy self
-  expect game.enter(line) == rows + text_of([@prompt()])
-  expect game == self
+  expect @free_answer(line) == rows + text_of([@prompt()])
 }
 
 test "on the first morning you have no idea what he wants" {
@@ -1035,10 +1019,8 @@ fn Game.unknown_answer(self) -> Text {
 
 test "wondering aloud on the last evening loses neither the last talk nor the ending" {
   var game = evening_of(28)
-  before = game
   line = each("quit?", "next?", "exit?", "quit?!", "?quit", "sleep?", "go to bed?")
-  expect game.enter(line) == before.unknown_answer()
-  expect game == before
+  expect game.free_answer(line) == game.unknown_answer()
   expect game.enter("ask lasagna").contains("That's the lasagna cleared away.")
   expect game.enter("").starts_with("--- The first of March ---")
 }
@@ -1046,17 +1028,15 @@ test "wondering aloud on the last evening loses neither the last talk nor the en
 test "wondering aloud in the morning gets the day's choices again" {
   var game = evening_of(4)
   _ = game.enter("")
-  before = game
-  expect game.enter(each("quit?", "next?")) == before.unknown_answer()
-  expect game == before and game.phase == :morning
+  expect game.phase == :morning
+  expect game.free_answer(each("quit?", "next?")) == game.unknown_answer()
 }
 
 test "wondering aloud at night leaves him in bed" {
   var game = evening_of(1)
   _ = game.enter("ask taxi")
-  before = game
-  expect game.enter("bed?") == before.unknown_answer()
-  expect game == before and game.phase == :night
+  expect game.phase == :night
+  expect game.free_answer("bed?") == game.unknown_answer()
   expect game.enter("").starts_with("--- Day 2 ")
 }
 
