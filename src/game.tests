@@ -49,6 +49,12 @@ fn evening_of(day: Int, news: Subject = :chores, picks: [Int] = []) -> Game {
   game
 }
 
+fn morning_of(day: Int) -> Game {
+  var game = evening_of(day - 1)
+  _ = game.enter("sleep")
+  game
+}
+
 // With these picks, the lasagna is the only kindness of the first five days.
 const mostly_slights: List<Int> = [2, 2, 2, 2, 1]
 const only_kindnesses: List<Int> = [1, 2, 1, 1, 2]
@@ -233,6 +239,19 @@ test "an apology clears what it names, and not the rest of the outburst" {
     == [:resolved(:cleared), :spoken(:spoon), :spoken(:spoon), :resolved(:caught), :waiting(0)]
 }
 
+test "an apology that takes back a kindness still leaves the evening's trifle alone" {
+  var game = evening_of(5)
+  reply = game.enter("sorry spoon and taxi")
+  expect reply.starts_with("\"You're sorry about the taxi? Oh.") and reply.ends_with("""
+    wherever he'd been keeping it.
+    Martin stares at you. "It isn't about the spoon."
+    [Martin has gone to bed early. Press Enter to sleep.]
+    """)
+
+  rows = game.free_answer("diary")
+  expect rows.contains("taxi         (taken back)") and rows.contains("spoon        You use it.")
+}
+
 test "an apology leaves alone what the line only mentions" {
   var game = evening_of(5, picks: mostly_slights), plain = evening_of(5, picks: mostly_slights)
   line = each("I liked the lasagna. Sorry about the taxi", "sorry for taxi and not my umbrella")
@@ -312,6 +331,21 @@ test "the diary says how each incident was resolved" {
   expect game.enter("diary").contains(row)
 }
 
+test "the diary gives entries in its own order, and its list for what hasn't happened yet" {
+  entries = evening_of(5).free_answer("diary spoon taxi")
+  expect entries.lines() is [first, second, _]
+    and first.starts_with("Day 1. ")
+    and second.starts_with("Day 5. ")
+  expect morning_of(5).free_answer("diary spoon") == """
+     1  taxi         You say you'll get the next one.
+     2  lasagna      You eat it standing up.
+     3  umbrella     You leave it, and get soaked.
+     4  bicycle      You run.
+    1  You use it.
+    2  You leave it, and eat the yogurt with a fork.
+    """
+}
+
 test "each day, neither his reply nor thinking shows how he took your choice" (
   seed: Int,
   picks: [Bool; 28],
@@ -325,6 +359,17 @@ test "each day, neither his reply nor thinking shows how he took your choice" (
     expect game.ledge.incidents.last()?.feeling != other.ledge.incidents.last()?.feeling
     _ = game.enter("")
   }
+}
+
+test "of several slights on the edge, only the oldest shows" {
+  var game = morning_of(28)
+  reply = game.enter("1")
+  hanging =
+    game.ledge.incidents.filter(past => past.feeling == :slight and past.status == :waiting(4))
+  expect hanging.map(past => past.thing) == [:heater, :vase, :telescope]
+  expect reply.lines()[0]
+    == "A note appears on the fridge. It says \"No worries\", and it's signed and dated. "
+      + "He is stacking the coins from the change jar into very straight towers."
 }
 
 test "thinking brings back just the hints that are still unexplained" {
@@ -479,6 +524,15 @@ test "a yes counts once" {
   _ = game.enter("Yes.")
   expect game.resolved() == [(:lasagna, :cleared)]
   expect game.free_answer("yes").starts_with("Martin isn't waiting for an answer.")
+}
+
+test "with nothing to answer, a no changes nothing at any time of day" {
+  var at_night = evening_of(1)
+  _ = at_night.enter("ask taxi")
+  for game in [morning_of(5), evening_of(5), at_night] {
+    expect game.free_answer("no")
+      == "Martin isn't waiting for an answer.\n" + text_of([game.prompt()])
+  }
 }
 
 test "a plain apology counts at once" {
@@ -652,6 +706,21 @@ test "after two wrong guesses he won't discuss it, and they cost no warmth" {
   expect game.ends_warmer_by(0)
 }
 
+test "a guess that fails for several reasons is told the first" {
+  expect morning_of(14).refuses("guess money", "There's nothing to guess yet.")
+  expect morning_of(15)
+    .refuses("guess money chores", "You can talk this evening, and make your guess then.")
+
+  var game = evening_of(15)
+  for line in ["guess chores", "sleep"] { _ = game.enter(line) }
+  expect game.refuses("guess", "You've already guessed his news.")
+
+  game = after_guessing(["guess money"])
+  _ = game.enter("guess company")
+  expect game.phase == :night
+  expect game.refuses("guess money", "You've had your two guesses. He won't discuss it again.")
+}
+
 test "the prompt offers a guess while you have one left" {
   (game, is_offered) = each(
     (evening_of(14), false),
@@ -673,6 +742,14 @@ test "the ending tells the news, and what your guess earned" {
   )
   var game = after_guessing(lines)
   expect game.finish().contains("however it looks.\"\n{verdict}")
+}
+
+test "a right guess on the last evening counts in the ending" {
+  var game = evening_of(28)
+  expect game.tells_news("guess chores")
+  said = game.finish()
+  expect said.contains("Your first guess was right, which earned 4 warmth.")
+  expect said.contains("Warmth: -6.")
 }
 
 test "he checks a loose guess, and only a yes uses it" {
@@ -1026,8 +1103,7 @@ test "wondering aloud on the last evening loses neither the last talk nor the en
 }
 
 test "wondering aloud in the morning gets the day's choices again" {
-  var game = evening_of(4)
-  _ = game.enter("")
+  game = morning_of(5)
   expect game.phase == :morning
   expect game.free_answer(each("quit?", "next?")) == game.unknown_answer()
 }
@@ -1052,6 +1128,15 @@ test "with no question mark, sleeping and leaving need no confirming" {
   var sleeper = evening_of(5), leaver = evening_of(5)
   expect sleeper.enter(each("Next!", "bed", "goodnight", "go to bed.")).starts_with("--- Day 6 ")
   expect leaver.enter(each("QUIT!", "exit")).starts_with("You slip out") and leaver.phase == :over
+}
+
+test "a mark such as \"…\" spoils a command's word, but only ends a word in talk" {
+  var game = evening_of(5)
+  expect game.free_answer(each("quit…", "sleep…", "diary—taxi")) == game.unknown_answer()
+  expect game.free_answer("diary “taxi”").starts_with("Day 1. You miss the last train")
+  expect game.enter("ask—taxi") == checking("asking about the taxi")
+  game = evening_of(5)
+  expect game.enter("sleep...").starts_with("--- Day 6 ")
 }
 
 test "a question mark doesn't get in the way of looking back or asking" {

@@ -18,6 +18,23 @@ test "the end of the input is the same as quit" with scenarios {
   })
 }
 
+test "the end of the input drops his check" with scenarios {
+  with_game(() => {
+    month = run_command("--seed 6", input: "1\n\n".repeat(4) + "1\nI'm so sorry for the lasagna\n")
+    expect month.exit_code == 0 and month.stdout.ends_with("""
+      "You're apologizing for the lasagna?"
+
+      [yes or no]
+
+
+      You slip out for some air. "That's fine!" Martin calls after you.
+
+      To live this month again, use --seed 6
+
+      """)
+  })
+}
+
 test "a seed has to be a number" with scenarios {
   with_game(() => { expect run_command("--seed spoon").exit_code == 2 })
 }
