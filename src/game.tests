@@ -2,7 +2,7 @@ import ./command
 import ./ledge { Feeling, Outcome, Status }
 import ./page
 
-fn text_of(paragraphs: [Paragraph]) -> Text {
+pub fn text_of(paragraphs: [Paragraph]) -> Text {
   paragraphs
     .map(paragraph => match paragraph {
       :prose(text) => text.replace("\n", " ")
@@ -11,71 +11,79 @@ fn text_of(paragraphs: [Paragraph]) -> Text {
     .join("\n")
 }
 
-fn Game.enter(edit self, line: Str) -> Text { text_of(@respond_to_line(line)) }
+pub fn enter(edit game: Game, line: Str) -> Text { text_of(game.respond_to_line(line)) }
 
-fn Game.cause(edit self, feeling: Feeling) -> Text {
-  is_first = @deal.feeling_about(@today().thing, @today().menu[0]) == feeling
-  @enter(if is_first { "1" } else { "2" })
+pub fn cause(edit game: Game, feeling: Feeling) -> Text {
+  is_first = game.deal.feeling_about(game.today().thing, game.today().menu[0]) == feeling
+  enter(edit game, if is_first { "1" } else { "2" })
 }
 
-fn Game.skip_to(edit self, day: Int) {
-  while @day + 1 < day {
-    for line in ["sleep", "1"] { _ = @enter(line) }
+pub fn skip_to(edit game: Game, day: Int) {
+  while game.day + 1 < day {
+    for line in ["sleep", "1"] { _ = enter(edit game, line) }
   }
 }
 
 // Returns the ending.
-fn Game.finish(edit self) -> Text {
-  @skip_to(28)
-  @enter("sleep")
+pub fn finish(edit game: Game) -> Text {
+  skip_to(edit game, 28)
+  enter(edit game, "sleep")
 }
 
 // The only subjects that the news can concern with seed 6.
-const possible_news: List<Subject> = [:ambitions, :company, :chores]
+pub const possible_news: List<Subject> = [:ambitions, :company, :chores]
 
-fn with_news(seed: Int, news: Subject) -> Game {
+pub fn with_news(seed: Int, news: Subject) -> Game {
   Game { deal: Deal { ..Deal.new(seed), news }, ledge: Ledge.new() }
 }
 
 // The evening of that day with seed 6, after saying nothing. The picks are the choices for the
 // first days, and any later day's is 1. Seed 6's own news is about chores.
-fn evening_of(day: Int, news: Subject = :chores, picks: [Int] = []) -> Game {
+pub fn evening_of(day: Int, news: Subject = :chores, picks: [Int] = []) -> Game {
   var game = with_news(6, news)
   for at in 0..day {
-    if at > 0 { _ = game.enter("sleep") }
-    _ = game.enter("{picks.get(at) else 1}")
+    if at > 0 { _ = enter(edit game, "sleep") }
+    _ = enter(edit game, "{picks.get(at) else 1}")
   }
 
   game
 }
 
-fn morning_of(day: Int) -> Game {
+pub fn morning_of(day: Int) -> Game {
   var game = evening_of(day - 1)
-  _ = game.enter("sleep")
+  _ = enter(edit game, "sleep")
   game
 }
 
 // With these picks, the lasagna is the only kindness of the first five days.
-const mostly_slights: List<Int> = [2, 2, 2, 2, 1]
-const only_kindnesses: List<Int> = [1, 2, 1, 1, 2]
+pub const mostly_slights: List<Int> = [2, 2, 2, 2, 1]
+pub const only_kindnesses: List<Int> = [1, 2, 1, 1, 2]
 
 // Says one line each evening from day 15, and goes on to the evening after the last.
-fn after_guessing(lines: [Str]) -> Game {
+pub fn after_guessing(lines: [Str]) -> Game {
   var game = evening_of(15)
   for at, line in lines {
-    _ = game.enter(line)
-    game.skip_to(16 + at)
+    _ = enter(edit game, line)
+    skip_to(edit game, 16 + at)
   }
 
   game
 }
 
-fn Game.status(self, thing: Thing) -> Status? {
-  @ledge.incidents.first_where(incident => incident.thing == thing)?.status
+pub fn ledge_of(game: Game) -> read Ledge { game.ledge }
+
+pub fn deal_of(game: Game) -> read Deal { game.deal }
+
+pub fn todays_thing(game: Game) -> Thing { game.today().thing }
+
+pub fn prompt_of(game: Game) -> Text { text_of([game.prompt()]) }
+
+pub fn status_of(game: Game, thing: Thing) -> Status? {
+  game.ledge.incidents.first_where(incident => incident.thing == thing)?.status
 }
 
-fn Game.resolved(self) -> List<(Thing, Outcome)> {
-  @ledge.incidents.filter_map(past => if past.status is :resolved(outcome) {
+pub fn resolved(game: Game) -> List<(Thing, Outcome)> {
+  game.ledge.incidents.filter_map(past => if past.status is :resolved(outcome) {
     (past.thing, outcome)
   } else {
     none
@@ -83,38 +91,45 @@ fn Game.resolved(self) -> List<(Thing, Outcome)> {
 }
 
 // Expects the line to change nothing, and returns its answer.
-fn Game.free_answer(self, line: Str) -> Text {
-  var after = copy self
-  answer = after.enter(line)
-  expect after == self
+pub fn free_answer(game: Game, line: Str) -> Text {
+  var after = copy game
+  answer = enter(edit after, line)
+  expect after == game
   answer
 }
 
-fn Game.refuses(self, line: Str, reason: Str) -> Bool { @free_answer(line).contains(reason) }
+pub fn refuses(game: Game, line: Str, reason: Str) -> Bool {
+  free_answer(game, line).contains(reason)
+}
 
-fn Game.tells_news(edit self, line: Str) -> Bool {
-  @enter(line).contains(text_of([news.told(@deal)])) and @phase == :evening
+// What "diary" and those words show, without the prompt.
+pub fn diary_of(game: Game, words: Str = "") -> Text {
+  free_answer(game, "diary {words}").trim_suffix("\n{prompt_of(game)}")
+}
+
+pub fn tells_news(edit game: Game, line: Str) -> Bool {
+  enter(edit game, line).contains(text_of([news.told(game.deal)])) and game.phase == :evening
 }
 
 // Plays out the month, and compares its score with that of one with no talk.
-fn Game.ends_warmer_by(edit self, extra: Int) -> Bool {
-  silent = match @deal.news {
+pub fn ends_warmer_by(edit game: Game, extra: Int) -> Bool {
+  silent = match game.deal.news {
     :ambitions => -23
     :company => -11
     :chores => -10
     else => panic("seed 6 can't have that news")
   }
 
-  @finish().contains("Warmth: {silent + extra}. ")
+  finish(edit game).contains("Warmth: {silent + extra}. ")
 }
 
-fn checking(words: Str) -> Text { "\"You're {words}?\"\n[yes or no]" }
+pub fn checking(words: Str) -> Text { "\"You're {words}?\"\n[yes or no]" }
 
-type Verb = ask | sorry | diary | think
+pub type Verb = ask | sorry | diary | think
 
 // What's said names recent days, since a thing picked at random has seldom happened.
-type DaysAgo = Int where 0 <= it <= 9
-data Turn { is_first: Bool, remarks: [(Verb, DaysAgo); 2] }
+pub type DaysAgo = Int where 0 <= it <= 9
+pub data Turn { is_first: Bool, remarks: [(Verb, DaysAgo); 2] }
 
 // Most tests start from this evening.
 test "on day 5 the spoon brings down the taxi, the lasagna and the umbrella, whatever you pick" {
@@ -123,7 +138,7 @@ test "on day 5 the spoon brings down the taxi, the lasagna and the umbrella, wha
     (mostly_slights, [:lasagna]),
     (only_kindnesses, [:taxi, :lasagna, :umbrella, :bicycle, :spoon]),
   )
-  incidents = evening_of(5, picks: picks).ledge.incidents
+  incidents = ledge_of(evening_of(5, picks: picks)).incidents
   expect incidents.filter(past => past.feeling == :kindness).map(past => past.thing) == kindnesses
   expect incidents.map(past => (past.thing, past.status)) == [
     (:taxi, :spoken(:spoon)),
@@ -138,135 +153,136 @@ expect with_news(6, :chores) == Game.new(6)
 
 test "a day can't be skipped, and a mistyped line changes nothing" {
   game = Game.new(6)
-  reply = game.free_answer(each("", "sleep", "0", "3", "-9223372036854775808", "help", "dance"))
-  expect reply.ends_with(text_of([game.prompt()]))
+  reply = free_answer(game, each("", "sleep", "0", "3", "-9223372036854775808", "help", "dance"))
+  expect reply.ends_with(prompt_of(game))
 }
 
 test "the help mentions his check" {
   var game = Game.new(6)
-  expect game.enter("help").contains("yes or no        answer Martin, who checks")
+  expect enter(edit game, "help").contains("yes or no        answer Martin, who checks")
 }
 
 test "the help mentions guessing and the diary's subjects" {
   var game = Game.new(6)
-  help = game.enter("help")
+  help = enter(edit game, "help")
   expect help.contains("guess money ") and help.contains("diary money ")
   expect Subject.all.all(subject => help.contains(subject.name))
 }
 
 test "the help lists \"wishes\"" {
   var game = Game.new(6)
-  expect game.enter("help").contains("\nwishes ")
+  expect enter(edit game, "help").contains("\nwishes ")
 }
 
 test "a day's choice is only made once" {
   game = evening_of(1)
-  expect game.free_answer(each("1", "2")).starts_with("What's done is done.")
+  expect free_answer(game, each("1", "2")).starts_with("What's done is done.")
 }
 
 test "a game that's over stays over" {
   var game = Game.new(6)
-  _ = game.enter("quit")
+  _ = enter(edit game, "quit")
   expect game.phase == :over
-  _ = game.free_answer(each("sleep", "1", "ask taxi", "sorry taxi"))
+  _ = free_answer(game, each("sleep", "1", "ask taxi", "sorry taxi"))
 }
 
 test "one of the two choices is a slight, and you can't tell which from his reply" (seed: Int) {
   var first = Game.new(seed), second = Game.new(seed)
-  expect first.enter("1") == second.enter("2")
-  expect first.ledge.incidents[0].feeling != second.ledge.incidents[0].feeling
+  expect enter(edit first, "1") == enter(edit second, "2")
+  expect ledge_of(first).incidents[0].feeling != ledge_of(second).incidents[0].feeling
 }
 
 test "it isn't about the spoon, until the next day" {
   var game = evening_of(5, picks: mostly_slights)
-  expect game.refuses(each("ask spoon", "sorry spoon"), "It isn't about the spoon.")
+  expect refuses(game, each("ask spoon", "sorry spoon"), "It isn't about the spoon.")
 
-  for line in ["", "1", "sorry spoon"] { _ = game.enter(line) }
-  expect game.status(:spoon) == :resolved(:caught)
+  for line in ["", "1", "sorry spoon"] { _ = enter(edit game, line) }
+  expect status_of(game, :spoon) == :resolved(:caught)
 }
 
 test "he keeps talking for as long as you ask about the right things" {
   var game = evening_of(5, picks: mostly_slights)
-  expect game.enter("ask taxi").contains("That's the taxi cleared away.")
-  expect game.enter("ask taxi").contains("We've done the taxi")
-  _ = game.enter("ask lasagna")
-  expect game.status(:taxi) == :resolved(:cleared) and game.status(:lasagna) == :resolved(:thanked)
-  expect game.status(:umbrella) == :spoken(:spoon) and game.phase == :evening
+  expect enter(edit game, "ask taxi").contains("That's the taxi cleared away.")
+  expect enter(edit game, "ask taxi").contains("We've done the taxi")
+  _ = enter(edit game, "ask lasagna")
+  expect status_of(game, :taxi) == :resolved(:cleared)
+    and status_of(game, :lasagna) == :resolved(:thanked)
+  expect status_of(game, :umbrella) == :spoken(:spoon) and game.phase == :evening
 }
 
 test "he answers for the choice that you really made" {
   number = each(1, 2)
   taxi = scene_of(:taxi)
-  menu = text_of([Game.new(6).prompt()])
+  menu = prompt_of(Game.new(6))
   chosen = if menu.contains("{number}  {taxi.polite.deed}") { taxi.polite } else { taxi.familiar }
 
   var game = evening_of(5, picks: [number])
-  was_slight = game.ledge.incidents[0].feeling == :slight
-  expect game.enter("ask taxi")
+  was_slight = ledge_of(game).incidents[0].feeling == :slight
+  expect enter(edit game, "ask taxi")
     .contains(text_of([:prose(if was_slight { chosen.hurt } else { chosen.glad })]))
 }
 
 test "a flood of gratitude names each kindness that it brings down" {
   var game = evening_of(5, picks: only_kindnesses)
-  flood = game.enter("ask taxi")
+  flood = enter(edit game, "ask taxi")
   expect flood.contains("And the bicycle!") and flood.contains("Oh, and the spoon!")
 }
 
 test "a misstep ends the evening, and you can try again tomorrow" {
   var game = evening_of(5, picks: mostly_slights)
-  expect game.enter(each("ask bicycle", "sorry lasagna")).contains("gone to bed")
-  expect game.free_answer(each("ask taxi", "sorry taxi")).starts_with("He snores")
+  expect enter(edit game, each("ask bicycle", "sorry lasagna")).contains("gone to bed")
+  expect free_answer(game, each("ask taxi", "sorry taxi")).starts_with("He snores")
 
-  _ = game.enter("")
-  expect game.free_answer("ask taxi").starts_with("You can talk this evening.")
-  _ = game.enter("1")
-  expect game.enter("ask taxi").contains("cleared away")
+  _ = enter(edit game, "")
+  expect free_answer(game, "ask taxi").starts_with("You can talk this evening.")
+  _ = enter(edit game, "1")
+  expect enter(edit game, "ask taxi").contains("cleared away")
 }
 
 test "a vague line, or one about the future, costs nothing and clears nothing" {
   game = evening_of(5, picks: mostly_slights)
-  expect game.refuses(each("sorry for everything", "sorry fern"), "Sorry for what, exactly?")
-  expect game.refuses(each("ask", "ask fern"), "About what?")
-  expect game.refuses("ask taxi umbrella", "One thing at a time")
+  expect refuses(game, each("sorry for everything", "sorry fern"), "Sorry for what, exactly?")
+  expect refuses(game, each("ask", "ask fern"), "About what?")
+  expect refuses(game, "ask taxi umbrella", "One thing at a time")
 }
 
 test "an apology clears what it names, and not the rest of the outburst" {
   var game = evening_of(5, picks: mostly_slights)
-  reply = game.enter("sorry about the taxi, the bicycle and the spoon")
+  reply = enter(edit game, "sorry about the taxi, the bicycle and the spoon")
   expect reply.contains("The taxi. Yes.") and reply.contains("The bicycle? I hadn't")
   expect reply.contains("It isn't about the spoon.")
-  expect game.ledge.incidents.map(incident => incident.status)
+  expect ledge_of(game).incidents.map(incident => incident.status)
     == [:resolved(:cleared), :spoken(:spoon), :spoken(:spoon), :resolved(:caught), :waiting(0)]
 }
 
 test "an apology that takes back a kindness still leaves the evening's trifle alone" {
   var game = evening_of(5)
-  reply = game.enter("sorry spoon and taxi")
+  reply = enter(edit game, "sorry spoon and taxi")
   expect reply.starts_with("\"You're sorry about the taxi? Oh.") and reply.ends_with("""
     wherever he'd been keeping it.
     Martin stares at you. "It isn't about the spoon."
     [Martin has gone to bed early. Press Enter to sleep.]
     """)
 
-  rows = game.free_answer("diary")
+  rows = free_answer(game, "diary")
   expect rows.contains("taxi         (taken back)") and rows.contains("spoon        You use it.")
 }
 
 test "an apology leaves alone what the line only mentions" {
   var game = evening_of(5, picks: mostly_slights), plain = evening_of(5, picks: mostly_slights)
   line = each("I liked the lasagna. Sorry about the taxi", "sorry for taxi and not my umbrella")
-  _ = game.enter(line)
-  expect game.enter("yes") == plain.enter("sorry taxi")
-  expect game == plain and game.status(:taxi) == :resolved(:cleared)
+  _ = enter(edit game, line)
+  expect enter(edit game, "yes") == enter(edit plain, "sorry taxi")
+  expect game == plain and status_of(game, :taxi) == :resolved(:cleared)
 }
 
 test "a refusal to apologize changes nothing" {
-  var game = evening_of(5, picks: mostly_slights)
-  expect game.refuses("I won't apologize for the taxi", "Nothing has been cleared.")
+  game = evening_of(5, picks: mostly_slights)
+  expect refuses(game, "I won't apologize for the taxi", "Nothing has been cleared.")
 }
 
 test "wondering about an apology, or demanding one, doesn't spoil a kindness" {
-  var game = evening_of(5, picks: mostly_slights)
+  game = evening_of(5, picks: mostly_slights)
   line = each(
     "Should I apologize for the lasagna, or ask about it?",
     "Sorry for the lasagna!?",
@@ -274,7 +290,7 @@ test "wondering about an apology, or demanding one, doesn't spoil a kindness" {
     "Martin should apologize for the lasagna",
     "I would apologize for the lasagna, but I'm not sorry",
   )
-  expect game.refuses(line, "Nothing has been cleared.")
+  expect refuses(game, line, "Nothing has been cleared.")
 }
 
 test "praise that follows an apology doesn't spoil a kindness" {
@@ -286,29 +302,29 @@ test "praise that follows an apology doesn't spoil a kindness" {
     "amazing lasagna",
     "loving the lasagna",
   )
-  _ = game.enter("sorry about the taxi, {praise}")
-  expect game.enter("yes") == plain.enter("sorry taxi")
+  _ = enter(edit game, "sorry about the taxi, {praise}")
+  expect enter(edit game, "yes") == enter(edit plain, "sorry taxi")
   expect game == plain
 }
 
 test "a kindness that's set aside isn't spoiled, even if nothing else is named" {
-  var game = evening_of(5, picks: mostly_slights)
-  expect game.refuses("sorry for the cab not really the lasagna", "Nothing has been cleared.")
+  game = evening_of(5, picks: mostly_slights)
+  expect refuses(game, "sorry for the cab not really the lasagna", "Nothing has been cleared.")
 }
 
 test "a line that has the word \"ask\" or \"talk\" isn't always a question" {
   var game = evening_of(5, picks: mostly_slights)
   declined = each("I won't ask about the taxi", "I don't want to talk about the bicycle")
-  expect game.refuses(declined, "About what?")
+  expect refuses(game, declined, "About what?")
 
-  for line in ["Can we talk? I'm sorry about the bicycle", "yes"] { _ = game.enter(line) }
-  expect game.status(:bicycle) == :resolved(:caught) and game.phase == :evening
+  for line in ["Can we talk? I'm sorry about the bicycle", "yes"] { _ = enter(edit game, line) }
+  expect status_of(game, :bicycle) == :resolved(:caught) and game.phase == :evening
 }
 
 test "the diary shows what you did, and not how he took it or whether it fell" {
   var game = evening_of(5, picks: mostly_slights)
-  _ = game.enter("ask taxi")
-  expect game.enter(each("diary", "diary fern")) == """
+  _ = enter(edit game, "ask taxi")
+  expect enter(edit game, each("diary", "diary fern")) == """
      1  taxi         (cleared)
      2  lasagna      You have crackers instead.
      3  umbrella     You borrow it.
@@ -316,8 +332,8 @@ test "the diary shows what you did, and not how he took it or whether it fell" {
      5  spoon        You use it.
     [ask NAME, sorry NAME, or Enter to sleep]
     """
-  expect game.enter("diary lasagna").starts_with("Day 2. It's midnight")
-  expect Game.new(6).read_diary([]) == [:prose("Nothing has happened yet. Everything is fine.")]
+  expect enter(edit game, "diary lasagna").starts_with("Day 2. It's midnight")
+  expect diary_of(Game.new(6)) == "Nothing has happened yet. Everything is fine."
 }
 
 test "the diary says how each incident was resolved" {
@@ -327,16 +343,16 @@ test "the diary says how each incident was resolved" {
     ("ask lasagna", "lasagna      (thanked)"),
     ("sorry lasagna", "lasagna      (taken back)"),
   )
-  _ = game.enter(line)
-  expect game.enter("diary").contains(row)
+  _ = enter(edit game, line)
+  expect enter(edit game, "diary").contains(row)
 }
 
 test "the diary gives entries in its own order, and its list for what hasn't happened yet" {
-  entries = evening_of(5).free_answer("diary spoon taxi")
+  entries = free_answer(evening_of(5), "diary spoon taxi")
   expect entries.lines() is [first, second, _]
     and first.starts_with("Day 1. ")
     and second.starts_with("Day 5. ")
-  expect morning_of(5).free_answer("diary spoon") == """
+  expect free_answer(morning_of(5), "diary spoon") == """
      1  taxi         You say you'll get the next one.
      2  lasagna      You eat it standing up.
      3  umbrella     You leave it, and get soaked.
@@ -354,18 +370,18 @@ test "each day, neither his reply nor thinking shows how he took your choice" (
   for is_first in picks {
     (number, other_number) = if is_first { (1, 2) } else { (2, 1) }
     var other = copy game
-    expect game.enter("{number}") == other.enter("{other_number}")
-    expect game.enter("think") == other.enter("think")
-    expect game.ledge.incidents.last()?.feeling != other.ledge.incidents.last()?.feeling
-    _ = game.enter("")
+    expect enter(edit game, "{number}") == enter(edit other, "{other_number}")
+    expect enter(edit game, "think") == enter(edit other, "think")
+    expect ledge_of(game).incidents.last()?.feeling != ledge_of(other).incidents.last()?.feeling
+    _ = enter(edit game, "")
   }
 }
 
 test "of several slights on the edge, only the oldest shows" {
   var game = morning_of(28)
-  reply = game.enter("1")
+  reply = enter(edit game, "1")
   hanging =
-    game.ledge.incidents.filter(past => past.feeling == :slight and past.status == :waiting(4))
+    ledge_of(game).incidents.filter(past => past.feeling == :slight and past.status == :waiting(4))
   expect hanging.map(past => past.thing) == [:heater, :vase, :telescope]
   expect reply.lines()[0]
     == "A note appears on the fridge. It says \"No worries\", and it's signed and dated. "
@@ -374,19 +390,19 @@ test "of several slights on the edge, only the oldest shows" {
 
 test "thinking brings back just the hints that are still unexplained" {
   var game = evening_of(5, picks: mostly_slights)
-  _ = game.enter("ask taxi")
-  thought = game.enter("think")
+  _ = enter(edit game, "ask taxi")
+  thought = enter(edit game, "think")
   expect thought.contains("the last corner of the spoon") and thought.contains("wooden beak")
   expect not thought.contains("Jolene") and not thought.contains("Hastings")
 
-  for line in ["ask lasagna", "sorry umbrella"] { _ = game.enter(line) }
-  expect game.enter("think").starts_with("Nothing he has said")
+  for line in ["ask lasagna", "sorry umbrella"] { _ = enter(edit game, line) }
+  expect enter(edit game, "think").starts_with("Nothing he has said")
 }
 
 test "the ending shows each incident once, and adds them up" {
   var game = evening_of(5, picks: mostly_slights)
-  _ = game.enter("ask lasagna")
-  expect text_of(ending.narrate(game.ledge, game.deal, game.guesses)).ends_with("""
+  _ = enter(edit game, "ask lasagna")
+  expect text_of(ending.narrate(ledge_of(game), deal_of(game), Guesses.new())).ends_with("""
     Still waiting (2):
     | (-spoon)
     |
@@ -406,21 +422,25 @@ type Player = silent | listener | learner
 fn ending_for(player: Player, seed: Int) -> ending.Ending {
   var game = Game.new(seed)
   while game.phase != :over {
-    subject = game.today().thing.subject
-    has_learned = game.ledge.incidents.any(
-      past => past.thing.subject == subject and past.status is :resolved(_)
-    )
-    _ = if player == :learner and has_learned { game.cause(:kindness) } else { game.enter("1") }
+    subject = todays_thing(game).subject
+    has_learned = ledge_of(game).incidents
+      .any(past => past.thing.subject == subject and past.status is :resolved(_))
+    _ = if player == :learner and has_learned {
+      cause(edit game, :kindness)
+    } else {
+      enter(edit game, "1")
+    }
+
     if player != :silent {
-      for fallen in game.ledge.incidents.filter(incident => incident.status is :spoken(_)) {
-        _ = game.enter("ask {fallen.thing.name}")
+      for fallen in ledge_of(game).incidents.filter(incident => incident.status is :spoken(_)) {
+        _ = enter(edit game, "ask {fallen.thing.name}")
       }
     }
 
-    _ = game.enter("")
+    _ = enter(edit game, "")
   }
 
-  ending.earned_by(game.ledge.warmth())
+  ending.earned_by(ledge_of(game).warmth())
 }
 
 test "the closer you listen, the better it usually ends" {
@@ -440,24 +460,29 @@ test "any month ends, with each hint printed and every line fitting a terminal" 
   var game = Game.new(seed)
   var transcript = game.opening()
   for day, turn in turns {
-    trifle = game.today().thing
+    trifle = todays_thing(game)
     said = game.respond(:choose(if turn.is_first { 1 } else { 2 }))
     printed = page.lines(said).join(" ")
-    for incident in game.ledge.incidents {
+    for incident in ledge_of(game).incidents {
       words = speech.naming(scene_of(incident.thing).hint, trifle.name)
       expect printed.count(words) == if incident.status == :spoken(trifle) { 1 } else { 0 }
     }
 
     transcript += said
     for (verb, days_ago) in turn.remarks {
-      name = if game.deal.days.get(day - days_ago) is some(past) { past.thing.name } else { "it" }
+      name = if deal_of(game).days.get(day - days_ago) is some(past) {
+        past.thing.name
+      } else {
+        "it"
+      }
+
       transcript += game.respond(command.parse("{verb.name} {name}"))
     }
 
     transcript += game.respond(:sleep)
   }
 
-  expect game.phase == :over and game.ledge.incidents.size == 28
+  expect game.phase == :over and ledge_of(game).incidents.size == 28
   expect page.lines(transcript).all(line => line.size < 80)
 }
 
@@ -471,9 +496,9 @@ const misheard_question = "ask about the river, not the bicycle"
 
 test "a line that he mishears doesn't spoil a kindness or cost the evening" {
   var game = evening_of(5)
-  _ = game.enter(each(misheard_apologies + [misheard_question]))
+  _ = enter(edit game, each(misheard_apologies + [misheard_question]))
   expect game.phase == :evening
-  expect game.ledge == evening_of(5).ledge
+  expect ledge_of(game) == ledge_of(evening_of(5))
 }
 
 // No plain line has any of these words.
@@ -485,90 +510,90 @@ test "no line with a stray word in it costs anything by itself" (
   more: List<(Gap, Stray)>,
 ) {
   before = evening_of(5)
-  for incident in before.ledge.incidents {
+  for incident in ledge_of(before).incidents {
     for verb in ["ask", "sorry", "apologize"] {
       var words: List<Str> = [verb, "about", "the", incident.thing.name]
       for (gap, stray) in more + [first] { words.insert(gap, stray.name) }
 
       var game = copy before
-      _ = game.enter(words.join(" "))
-      expect game.phase == :evening and game.ledge == before.ledge
+      _ = enter(edit game, words.join(" "))
+      expect game.phase == :evening and ledge_of(game) == ledge_of(before)
     }
   }
 }
 
 test "after a no, the kindness can still be thanked" {
   var game = evening_of(5)
-  expect game.enter(each(misheard_apologies)) == checking("apologizing for the taxi")
-  _ = game.enter("no")
+  expect enter(edit game, each(misheard_apologies)) == checking("apologizing for the taxi")
+  _ = enter(edit game, "no")
   expect game == evening_of(5)
 
-  _ = game.enter("ask about the taxi")
-  expect game.resolved() == [(:taxi, :thanked), (:bicycle, :thanked)]
+  _ = enter(edit game, "ask about the taxi")
+  expect resolved(game) == [(:taxi, :thanked), (:bicycle, :thanked)]
 }
 
 test "an empty line drops his check without ending the day" {
   var game = evening_of(5)
-  expect game.enter(misheard_question) == checking("asking about the bicycle")
-  _ = game.enter("")
+  expect enter(edit game, misheard_question) == checking("asking about the bicycle")
+  _ = enter(edit game, "")
   expect game == evening_of(5)
 
-  _ = game.enter(misheard_question)
-  expect game.enter("yes").contains("That's fine")
+  _ = enter(edit game, misheard_question)
+  expect enter(edit game, "yes").contains("That's fine")
   expect game.phase == :night
 }
 
 test "a yes counts once" {
   var game = evening_of(5)
-  expect game.enter("I'm sorry I ate your lasagna") == checking("apologizing for the lasagna")
-  _ = game.enter("Yes.")
-  expect game.resolved() == [(:lasagna, :cleared)]
-  expect game.free_answer("yes").starts_with("Martin isn't waiting for an answer.")
+  expect enter(edit game, "I'm sorry I ate your lasagna") == checking("apologizing for the lasagna")
+  _ = enter(edit game, "Yes.")
+  expect resolved(game) == [(:lasagna, :cleared)]
+  expect free_answer(game, "yes").starts_with("Martin isn't waiting for an answer.")
 }
 
 test "with nothing to answer, a no changes nothing at any time of day" {
   var at_night = evening_of(1)
-  _ = at_night.enter("ask taxi")
+  _ = enter(edit at_night, "ask taxi")
   for game in [morning_of(5), evening_of(5), at_night] {
-    expect game.free_answer("no")
-      == "Martin isn't waiting for an answer.\n" + text_of([game.prompt()])
+    expect free_answer(game, "no") == "Martin isn't waiting for an answer.\n" + prompt_of(game)
   }
 }
 
 test "a plain apology counts at once" {
   var game = evening_of(5)
-  _ = game.enter("I'm sorry for the lasagna, and about your UMBRELLA.")
-  expect game.resolved() == [(:lasagna, :cleared), (:umbrella, :taken_back)]
+  _ = enter(edit game, "I'm sorry for the lasagna, and about your UMBRELLA.")
+  expect resolved(game) == [(:lasagna, :cleared), (:umbrella, :taken_back)]
   expect game.phase == :night
 }
 
 test "a yes with more to it drops his check" {
   var game = evening_of(5)
-  expect game.enter("sorry lasagna taxi") == checking("apologizing for the taxi and the lasagna")
+  expect enter(edit game, "sorry lasagna taxi")
+    == checking("apologizing for the taxi and the lasagna")
   for line in ["yes but not the taxi", "yes"] {
-    _ = game.enter(line)
+    _ = enter(edit game, line)
     expect game == evening_of(5)
   }
 }
 
 test "a plain line takes the place of the one that he was checking" {
   var game = evening_of(5)
-  expect game.enter("can we talk about the taxi?") == checking("asking about the taxi")
+  expect enter(edit game, "can we talk about the taxi?") == checking("asking about the taxi")
   for line in ["sorry lasagna", "yes"] {
-    _ = game.enter(line)
-    expect game.resolved() == [(:lasagna, :cleared)] and game.phase == :evening
+    _ = enter(edit game, line)
+    expect resolved(game) == [(:lasagna, :cleared)] and game.phase == :evening
   }
 
-  thought = game.enter("think")
+  thought = enter(edit game, "think")
   expect thought.contains("Jolene") and thought.contains("wooden beak")
 }
 
 test "any line but an answer is handled as if he hadn't been checking" {
   var game = evening_of(5), unchecked = evening_of(5)
-  _ = game.enter("so sorry about the taxi")
+  _ = enter(edit game, "so sorry about the taxi")
   line = each("diary", "think", "help", "sleep", "quit", "1", "yes?", "sorry", "talk umbrella")
   for typed in [line, "yes"] {
-    expect game.enter(typed) == unchecked.enter(typed)
+    expect enter(edit game, typed) == enter(edit unchecked, typed)
     expect game == unchecked
   }
 }
@@ -585,16 +610,17 @@ test "he doesn't check a line that can change nothing" {
     ("sleep", "so sorry about the taxi", "You can talk this evening."),
     ("ask bicycle", "so sorry about the taxi", "He snores"),
   )
-  _ = game.enter(earlier)
-  expect game.refuses(line, answer)
+  _ = enter(edit game, earlier)
+  expect refuses(game, line, answer)
 }
 
 test "he says back all that has happened, even what's resolved and the trifle" {
   var game = evening_of(5)
-  _ = game.enter("ask taxi")
-  expect game.enter("sorry spoon fern lasagna taxi")
+  _ = enter(edit game, "ask taxi")
+  expect enter(edit game, "sorry spoon fern lasagna taxi")
     == checking("apologizing for the taxi, the lasagna and the spoon")
-  expect game.enter("ask about the fern and the umbrella") == checking("asking about the umbrella")
+  expect enter(edit game, "ask about the fern and the umbrella")
+    == checking("asking about the umbrella")
 }
 
 data LooseTurn { is_first: Bool, is_question: Bool, about: [DaysAgo; 2], is_meant: Bool }
@@ -605,68 +631,72 @@ test "in any month, a loose line and a yes do what the plain line does, and a no
 ) {
   var game = Game.new(seed)
   for day, turn in turns {
-    _ = game.enter(if turn.is_first { "1" } else { "2" })
+    _ = enter(edit game, if turn.is_first { "1" } else { "2" })
 
     // Early in the month, this wraps around to what hasn't happened.
-    names = turn.about.map(ago => game.deal.days[(day - ago).floor_mod(28)].thing.name)
+    names = turn.about.map(ago => deal_of(game).days[(day - ago).floor_mod(28)].thing.name)
     line = if turn.is_question { "ask {names[0]}" } else { "sorry {names.join(" and ")}" }
     before = game
     var plain = copy game
-    answer = plain.enter(line)
+    answer = enter(edit plain, line)
 
-    reply = game.enter("please {line}")
+    reply = enter(edit game, "please {line}")
     if plain == before {
       expect reply == answer and game == before
     } else {
       expect reply.ends_with("?\"\n[yes or no]")
-      expect (game.enter(if turn.is_meant { "yes" } else { "no" }) == answer) == turn.is_meant
+      expect (enter(edit game, if turn.is_meant { "yes" } else { "no" }) == answer) == turn.is_meant
       expect game == if turn.is_meant { plain } else { before }
     }
 
-    _ = game.enter("")
+    _ = enter(edit game, "")
   }
 }
 
 test "the news changes the score, but not when things fall" {
   var game = evening_of(1, each(possible_news))
-  expect game.ends_warmer_by(0)
-  expect game.outburst_trifles == [5, 12, 17, 20, 23, 25].map(day => game.deal.days[day - 1].thing)
+  expect ends_warmer_by(edit game, 0)
+  expect game.outburst_trifles
+    == [5, 12, 17, 20, 23, 25].map(day => deal_of(game).days[day - 1].thing)
 }
 
 test "what you did before the news keeps its meaning" {
   var game = evening_of(17, each(possible_news))
-  expect game.enter("ask loaf").contains("You reviewed it with your mouth full")
-  expect game.enter("ask thermometer").contains("I was damp, and I had to host")
-  expect game.enter("ask fern").contains("I remembered on the train")
-  expect text_of(game.read_diary([:fern])).ends_with("You water it.")
+  expect enter(edit game, "ask loaf").contains("You reviewed it with your mouth full")
+  expect enter(edit game, "ask thermometer").contains("I was damp, and I had to host")
+  expect enter(edit game, "ask fern").contains("I remembered on the train")
+  expect diary_of(game, "fern").ends_with("You water it.")
 }
 
 test "what you do after the news goes by his new wish" {
   news = each(possible_news)
   var game = evening_of(15, news)
-  _ = game.enter(each("think", "guess {news.name}"))
-  game.skip_to(16)
-  _ = game.enter("sorry cupcake")
-  expect game.resolved() == [(:cupcake, if news == :company { :taken_back } else { :caught })]
-  expect text_of(game.read_diary([:cupcake])).ends_with("You burst in, singing.")
+  _ = enter(edit game, each("think", "guess {news.name}"))
+  skip_to(edit game, 16)
+  _ = enter(edit game, "sorry cupcake")
+  expect resolved(game) == [(:cupcake, if news == :company { :taken_back } else { :caught })]
+  expect diary_of(game, "cupcake").ends_with("You burst in, singing.")
 }
 
 test "a guess before day 15 changes nothing" {
   subject = each(possible_news)
-  var game = evening_of(14, subject)
-  expect game.refuses("guess {subject.name}", "nothing to guess yet")
-  expect game.free_answer("guess {subject.name}") == game.free_answer("guess money")
+  game = evening_of(14, subject)
+  expect refuses(game, "guess {subject.name}", "nothing to guess yet")
+  expect free_answer(game, "guess {subject.name}") == free_answer(game, "guess money")
 }
 
 test "a right first guess gets the news, and is worth 4 once" {
   subject = each(possible_news)
   var game = evening_of(15, subject)
   before = game
-  expect game.tells_news("Guess {subject.name}?")
-  expect game.read_diary([]) == before.read_diary([])
-  expect diary.loose_ends(game.ledge) == diary.loose_ends(before.ledge)
-  for again in [subject, :money] { expect game.refuses("guess {again.name}", "already guessed") }
-  expect game.ends_warmer_by(4)
+  expect tells_news(edit game, "Guess {subject.name}?")
+  expect diary_of(game) == diary_of(before)
+  expect diary.loose_ends(ledge_of(game)) == diary.loose_ends(ledge_of(before))
+  for again in [subject, :money] {
+    expect refuses(game, "guess {again.name}", "already guessed")
+  }
+
+  expect ends_warmer_by(edit game, 4)
 }
 
 test "with the news, he says what he wants now" {
@@ -676,49 +706,53 @@ test "with the news, he says what he wants now" {
     (Subject.chores, "trust him with his own jobs"),
   )
   var game = evening_of(15, subject)
-  expect game.enter("guess {subject.name}").contains("now he wants you to {wish}.")
+  expect enter(edit game, "guess {subject.name}").contains("now he wants you to {wish}.")
 }
 
 test "a wrong guess sends him to bed, and a right second one is worth 2" {
   subject = each(possible_news)
   var game = evening_of(15, subject)
-  expect game.enter("guess money").contains("It isn't about money") and game.phase == :night
-  expect game.refuses("guess {subject.name}", "only guess while he's up")
+  expect enter(edit game, "guess money").contains("It isn't about money") and game.phase == :night
+  expect refuses(game, "guess {subject.name}", "only guess while he's up")
 
-  _ = game.enter("")
-  expect game.refuses("guess {subject.name}", "this evening")
-  _ = game.enter("1")
-  expect game.refuses("guess money", "already told you that it isn't about money")
-  expect game.refuses("guess company chores", "One subject at a time")
-  expect game.refuses("guess", "belongings, money, ambitions, company or chores")
-  expect game.tells_news("guess {subject.name}")
-  expect game.ends_warmer_by(2)
+  _ = enter(edit game, "")
+  expect refuses(game, "guess {subject.name}", "this evening")
+  _ = enter(edit game, "1")
+  expect refuses(game, "guess money", "already told you that it isn't about money")
+  expect refuses(game, "guess company chores", "One subject at a time")
+  expect refuses(game, "guess", "belongings, money, ambitions, company or chores")
+  expect tells_news(edit game, "guess {subject.name}")
+  expect ends_warmer_by(edit game, 2)
 }
 
 test "after two wrong guesses he won't discuss it, and they cost no warmth" {
   subject = each(possible_news)
   var game = evening_of(15, subject)
-  _ = game.enter("guess money")
-  game.skip_to(16)
-  expect game.enter("guess belongings").contains("won't discuss it again") and game.phase == :night
-  game.skip_to(17)
-  expect game.refuses("guess {subject.name}", "You've had your two guesses.")
-  expect game.ends_warmer_by(0)
+  _ = enter(edit game, "guess money")
+  skip_to(edit game, 16)
+  expect enter(edit game, "guess belongings").contains("won't discuss it again")
+    and game.phase == :night
+  skip_to(edit game, 17)
+  expect refuses(game, "guess {subject.name}", "You've had your two guesses.")
+  expect ends_warmer_by(edit game, 0)
 }
 
 test "a guess that fails for several reasons is told the first" {
-  expect morning_of(14).refuses("guess money", "There's nothing to guess yet.")
-  expect morning_of(15)
-    .refuses("guess money chores", "You can talk this evening, and make your guess then.")
+  expect refuses(morning_of(14), "guess money", "There's nothing to guess yet.")
+  expect refuses(
+    morning_of(15),
+    "guess money chores",
+    "You can talk this evening, and make your guess then.",
+  )
 
   var game = evening_of(15)
-  for line in ["guess chores", "sleep"] { _ = game.enter(line) }
-  expect game.refuses("guess", "You've already guessed his news.")
+  for line in ["guess chores", "sleep"] { _ = enter(edit game, line) }
+  expect refuses(game, "guess", "You've already guessed his news.")
 
   game = after_guessing(["guess money"])
-  _ = game.enter("guess company")
+  _ = enter(edit game, "guess company")
   expect game.phase == :night
-  expect game.refuses("guess money", "You've had your two guesses. He won't discuss it again.")
+  expect refuses(game, "guess money", "You've had your two guesses. He won't discuss it again.")
 }
 
 test "the prompt offers a guess while you have one left" {
@@ -730,7 +764,7 @@ test "the prompt offers a guess while you have one left" {
     (after_guessing(["guess chores"]), false),
     (after_guessing(["guess money", "guess company"]), false),
   )
-  expect text_of([game.prompt()]).contains("guess SUBJECT") == is_offered
+  expect prompt_of(game).contains("guess SUBJECT") == is_offered
 }
 
 test "the ending tells the news, and what your guess earned" {
@@ -741,13 +775,13 @@ test "the ending tells the news, and what your guess earned" {
     (["guess money", "guess chores"], "Your second guess was right, which earned 2 warmth."),
   )
   var game = after_guessing(lines)
-  expect game.finish().contains("however it looks.\"\n{verdict}")
+  expect finish(edit game).contains("however it looks.\"\n{verdict}")
 }
 
 test "a right guess on the last evening counts in the ending" {
   var game = evening_of(28)
-  expect game.tells_news("guess chores")
-  said = game.finish()
+  expect tells_news(edit game, "guess chores")
+  said = finish(edit game)
   expect said.contains("Your first guess was right, which earned 4 warmth.")
   expect said.contains("Warmth: -6.")
 }
@@ -755,57 +789,58 @@ test "a right guess on the last evening counts in the ending" {
 test "he checks a loose guess, and only a yes uses it" {
   subject = each(possible_news)
   var game = evening_of(15, subject)
-  expect game.enter("I guess it's about money") == "\"You think it's about money?\"\n[yes or no]"
-  _ = game.enter(each("no", "", "think"))
+  expect enter(edit game, "I guess it's about money")
+    == "\"You think it's about money?\"\n[yes or no]"
+  _ = enter(edit game, each("no", "", "think"))
   expect game == evening_of(15, subject)
 
-  _ = game.enter("my guess is {subject.name}")
-  expect game.tells_news("yes")
-  expect game.refuses("yes", "isn't waiting")
-  expect game.refuses("I guess I'm sorry about the money", "Sorry for what, exactly?")
-  expect game.ends_warmer_by(4)
+  _ = enter(edit game, "my guess is {subject.name}")
+  expect tells_news(edit game, "yes")
+  expect refuses(game, "yes", "isn't waiting")
+  expect refuses(game, "I guess I'm sorry about the money", "Sorry for what, exactly?")
+  expect ends_warmer_by(edit game, 4)
 }
 
 test "he doesn't check a guess that wouldn't count" {
-  var game = each(
+  game = each(
     evening_of(14),
     after_guessing(["guess money"]),
     after_guessing(["guess chores"]),
     after_guessing(["guess belongings", "guess company"]),
   )
-  expect game.free_answer("I guess it's money") == game.free_answer("guess money")
+  expect free_answer(game, "I guess it's money") == free_answer(game, "guess money")
 }
 
-fn Game.thanked(self) -> List<Thing> {
-  @resolved().filter_map(((thing, outcome)) => if outcome == :thanked { thing } else { none })
+fn thanked(game: Game) -> List<Thing> {
+  resolved(game).filter_map(((thing, outcome)) => if outcome == :thanked { thing } else { none })
 }
 
 test "floods stop on day 15, and come back with a right guess" {
   subject = each(possible_news)
   var game = evening_of(14, subject)
-  _ = game.enter("ask taxi")
-  expect game.thanked() == [:taxi, :rug, :sweater]
+  _ = enter(edit game, "ask taxi")
+  expect thanked(game) == [:taxi, :rug, :sweater]
 
   game = evening_of(15, subject)
-  expect not game.enter("ask taxi").contains("And the")
-  expect game.thanked() == [:taxi]
+  expect not enter(edit game, "ask taxi").contains("And the")
+  expect thanked(game) == [:taxi]
 
-  for line in ["guess {subject.name}", "ask taxi"] { _ = game.enter(line) }
-  expect game.thanked() == [:taxi]
-  _ = game.enter("ask umbrella")
-  expect game.thanked() == [:taxi, :umbrella, :fern, :rug, :faucet, :sweater]
+  for line in ["guess {subject.name}", "ask taxi"] { _ = enter(edit game, line) }
+  expect thanked(game) == [:taxi]
+  _ = enter(edit game, "ask umbrella")
+  expect thanked(game) == [:taxi, :umbrella, :fern, :rug, :faucet, :sweater]
 }
 
 test "wrong guesses don't bring floods back" {
   var game = after_guessing(["guess money", "guess company"].first_items(each(1, 2)))
-  _ = game.enter("ask umbrella")
-  expect game.thanked() == [:umbrella]
+  _ = enter(edit game, "ask umbrella")
+  expect thanked(game) == [:umbrella]
 }
 
 test "day 15 opens with the same notice in every month, and no other day does" (seed: Int) {
   var game = Game.new(seed)
   for day in 2..=28 {
-    _ = game.enter("1")
+    _ = enter(edit game, "1")
     morning = game.respond(:sleep)
     expect morning[1..morning.size - 2] == if day == 15 { news.notice } else { [] }
   }
@@ -823,29 +858,29 @@ test "the notice explains the call, the floods and the guesses" {
 const pointer = "type \"guess\""
 
 test "a question about a subject is free, and points to guessing" {
-  var game = evening_of(15, each(possible_news))
+  game = evening_of(15, each(possible_news))
   line = each("ask about money", "ask chores", "talk company or chores", "ask about money, freezer")
-  expect game.refuses(line, pointer)
+  expect refuses(game, line, pointer)
 }
 
 test "a question doesn't point to guessing unless you could guess, and it has only a subject" {
   var game = evening_of(14)
-  expect game.refuses("ask about money", "About what?")
+  expect refuses(game, "ask about money", "About what?")
 
   game = each(after_guessing(["guess chores"]), after_guessing(["guess money", "guess company"]))
-  expect game.refuses("ask about money", "About what?")
+  expect refuses(game, "ask about money", "About what?")
 
   game = evening_of(15)
-  expect game.refuses("ask about it", "About what?")
-  expect game.enter("ask about the taxi money") == checking("asking about the taxi")
-  _ = game.enter("guess money")
-  expect game.refuses("ask about chores", "He snores")
+  expect refuses(game, "ask about it", "About what?")
+  expect enter(edit game, "ask about the taxi money") == checking("asking about the taxi")
+  _ = enter(edit game, "guess money")
+  expect refuses(game, "ask about chores", "He snores")
 }
 
 test "a subject's list has its deeds and outcomes, on either side of the phone call" {
   var game = evening_of(15, each(possible_news))
-  _ = game.enter("ask taxi")
-  expect game.enter(each("diary money", "Diary: MONEY…", "diary money freezer")) == """
+  _ = enter(edit game, "ask taxi")
+  expect enter(edit game, each("diary money", "Diary: MONEY…", "diary money freezer")) == """
     About money:
      1  taxi      You say you'll get the next one. (thanked)
      7  ticket    You divide it all exactly, with a ruler.
@@ -855,22 +890,22 @@ test "a subject's list has its deeds and outcomes, on either side of the phone c
     15  pizza     You work out his share to the cent.
     [ask NAME, sorry NAME, guess SUBJECT, or Enter to sleep]
     """
-  expect game.enter("diary money fern") == game.enter("diary fern")
+  expect enter(edit game, "diary money fern") == enter(edit game, "diary fern")
 }
 
 test "the phone call is marked from the morning of day 15" {
   var game = evening_of(14)
-  expect not game.enter("diary belongings").contains("phone call")
-  _ = game.enter("")
-  expect text_of(game.read_diary([], [:belongings]))
+  expect not enter(edit game, "diary belongings").contains("phone call")
+  _ = enter(edit game, "")
+  expect diary_of(game, "belongings")
     .ends_with("14  sweater   You fold it and leave it outside his door.\n--- the phone call ---")
 }
 
 test "several subjects are listed in turn, and one with no days says so" {
   var game = Game.new(6)
-  expect game.enter("diary money").starts_with("There's nothing yet about money.\n1  ")
-  _ = game.enter("1")
-  expect game.enter("diary chores money") == """
+  expect enter(edit game, "diary money").starts_with("There's nothing yet about money.\n1  ")
+  _ = enter(edit game, "1")
+  expect enter(edit game, "diary chores money") == """
     About money:
      1  taxi      You say you'll get the next one.
     There's nothing yet about chores.
@@ -883,20 +918,21 @@ test "the diary keeps every deed that you picked, whatever the news is about" (
   news: Subject,
   picks: [Bool; 28],
 ) {
+  every_subject = Subject.all.map(subject => subject.name).join(" ")
   var game = with_news(seed, news), other = Game.new(seed), deeds = List<(Thing, Text)>()
   for is_first in picks {
-    :rows(menu) = game.prompt() else panic("the morning has a menu")
+    menu = prompt_of(game)
     number = if is_first { 1 } else { 2 }
-    picked = menu[number - 1].trim_prefix("{number}  ")
-    deeds.push((game.today().thing, picked))
+    picked = menu.lines()[number - 1].trim_prefix("{number}  ")
+    deeds.push((todays_thing(game), picked))
     _ = game.respond(:choose(number))
     _ = other.respond(:choose(number))
 
-    for (thing, deed) in deeds { expect text_of(game.read_diary([thing])).ends_with(deed) }
-    expect text_of(other.read_diary([other.today().thing])).ends_with(picked)
-    expect text_of(game.read_diary([])).ends_with(picked)
-    expect game.read_diary([]) == other.read_diary([])
-    expect game.read_diary([], Subject.all) == other.read_diary([], Subject.all)
+    for (thing, deed) in deeds { expect diary_of(game, thing.name).ends_with(deed) }
+    expect diary_of(other, todays_thing(other).name).ends_with(picked)
+    expect diary_of(game).ends_with(picked)
+    expect diary_of(game) == diary_of(other)
+    expect diary_of(game, every_subject) == diary_of(other, every_subject)
     _ = game.respond(:sleep)
     _ = other.respond(:sleep)
   }
@@ -914,15 +950,15 @@ test "nothing else tells two months apart that differ only in their news" (
   expect first.opening() == second.opening()
   for day, turn in turns {
     name = turn.subject.name
-    expect first.enter("guess {name}") == second.enter("guess {name}")
-    expect first.cause(turn.feeling) == second.cause(turn.feeling)
+    expect enter(edit first, "guess {name}") == enter(edit second, "guess {name}")
+    expect cause(edit first, turn.feeling) == cause(edit second, turn.feeling)
 
     var lines: List<Text> = ["think", "help", "ask about {name}", "I guess {name}", "no"]
     lines.push("guess {name} and {if turn.subject == :money { "chores" } else { "money" }}")
 
     // What he admits about those choices may differ, and so may a right guess.
     at = max(day - turn.days_ago, 0)
-    past = first.deal.days[at].thing
+    past = deal_of(first).days[at].thing
     if at < 14 or not news.has(past.subject) {
       lines.push("{if turn.is_apology { "sorry" } else { "ask" }} {past.name}")
     }
@@ -931,57 +967,57 @@ test "nothing else tells two months apart that differ only in their news" (
     lines.extend(["guess {name} {name}", "wishes"])
     if day < 27 { lines.extend(["sleep", "wishes"]) }
     for line in lines {
-      expect (line, first.enter(line)) == (line, second.enter(line))
+      expect (line, enter(edit first, line)) == (line, enter(edit second, line))
     }
   }
 }
 
 // Expects those wishes and no others, then the usual prompt, and that looking changes nothing.
-fn Game.expect_wishes(self, known: [(Subject, Str)], line: Str = "wishes") {
+fn expect_wishes(game: Game, known: [(Subject, Str)], line: Str = "wishes") {
   var rows = ""
   for name in ["belongings", "money", "ambitions", "company", "chores"] {
     wish = known.first_where(pair => pair.0.name == name)?.1 else "(no idea yet)"
     rows.add("{name.pad_end(12)}{wish}\n")
   }
 
-  expect @free_answer(line) == rows + text_of([@prompt()])
+  expect free_answer(game, line) == rows + prompt_of(game)
 }
 
 test "on the first morning you have no idea what he wants" {
-  Game.new(6).expect_wishes([], line: each("wishes", " WISHES? "))
+  expect_wishes(Game.new(6), [], line: each("wishes", " WISHES? "))
 }
 
 test "an incident that's only spoken doesn't show his wish, and clearing it does" {
   var game = evening_of(5)
-  game.expect_wishes([])
-  _ = game.enter("ask lasagna")
-  game.expect_wishes([(:belongings, "leave his things alone")])
+  expect_wishes(game, [])
+  _ = enter(edit game, "ask lasagna")
+  expect_wishes(game, [(:belongings, "leave his things alone")])
   expect game.phase == :evening
 }
 
 test "asking about an incident that's waiting doesn't show his wish" {
   var game = evening_of(1)
-  _ = game.enter("ask taxi")
+  _ = enter(edit game, "ask taxi")
   expect game.phase == :night
-  game.expect_wishes([])
+  expect_wishes(game, [])
 }
 
 test "a kindness that's taken back shows his wish, and so does a slight that's caught" {
   var game = evening_of(6, each(possible_news))
-  _ = game.enter("sorry fern")
-  game.expect_wishes([(:chores, "pitch in")])
+  _ = enter(edit game, "sorry fern")
+  expect_wishes(game, [(:chores, "pitch in")])
   expect game.phase == :night
 
-  game.skip_to(8)
-  _ = game.enter("sorry loaf")
-  expect game.resolved() == [(:fern, :taken_back), (:loaf, :caught)]
-  game.expect_wishes([(:ambitions, "cheer him on"), (:chores, "pitch in")])
+  skip_to(edit game, 8)
+  _ = enter(edit game, "sorry loaf")
+  expect resolved(game) == [(:fern, :taken_back), (:loaf, :caught)]
+  expect_wishes(game, [(:ambitions, "cheer him on"), (:chores, "pitch in")])
 }
 
 test "thanks show his wish, even in a flood" {
   var game = evening_of(14, each(possible_news))
-  _ = game.enter("ask taxi")
-  expect game.enter("wishes") == """
+  _ = enter(edit game, "ask taxi")
+  expect enter(edit game, "wishes") == """
     belongings  leave his things alone
     money       stop counting
     ambitions   (no idea yet)
@@ -994,40 +1030,40 @@ test "thanks show his wish, even in a flood" {
 // The evening of day 8, when you've found out his first wishes on chores and ambitions.
 fn after_two_apologies(news: Subject) -> Game {
   var game = evening_of(6, news)
-  _ = game.enter("sorry fern")
-  game.skip_to(8)
-  _ = game.enter("sorry loaf")
+  _ = enter(edit game, "sorry fern")
+  skip_to(edit game, 8)
+  _ = enter(edit game, "sorry loaf")
   game
 }
 
 test "a right guess shows just the new wish, whether or not you knew the old one" {
   var game = evening_of(15)
-  expect game.tells_news("guess chores")
-  game.expect_wishes([(:chores, "trust him with his own jobs")])
+  expect tells_news(edit game, "guess chores")
+  expect_wishes(game, [(:chores, "trust him with his own jobs")])
 
   game = after_two_apologies(:chores)
-  game.skip_to(15)
-  expect game.tells_news("guess chores")
-  game.expect_wishes([(:ambitions, "cheer him on"), (:chores, "trust him with his own jobs")])
+  skip_to(edit game, 15)
+  expect tells_news(edit game, "guess chores")
+  expect_wishes(game, [(:ambitions, "cheer him on"), (:chores, "trust him with his own jobs")])
 }
 
 test "wrong guesses show no wish" {
-  after_guessing(["guess money", "guess company"].first_items(each(1, 2))).expect_wishes([])
+  expect_wishes(after_guessing(["guess money", "guess company"].first_items(each(1, 2))), [])
 }
 
 test "looking up his wishes drops his check" {
   var game = evening_of(5), unchecked = evening_of(5)
-  expect game.enter("I'm so sorry for the lasagna") == checking("apologizing for the lasagna")
-  expect game.enter("wishes") == unchecked.enter("wishes")
-  expect game.enter("yes").starts_with("Martin isn't waiting for an answer.")
+  expect enter(edit game, "I'm so sorry for the lasagna") == checking("apologizing for the lasagna")
+  expect enter(edit game, "wishes") == enter(edit unchecked, "wishes")
+  expect enter(edit game, "yes").starts_with("Martin isn't waiting for an answer.")
   expect game == evening_of(5)
 }
 
 test "the phone call doesn't turn a wish in the list, which would give the news away" {
   var game = after_two_apologies(each(possible_news))
   while game.phase != :over {
-    game.expect_wishes([(:ambitions, "cheer him on"), (:chores, "pitch in")])
-    _ = game.enter(if game.phase == :morning { "1" } else { "sleep" })
+    expect_wishes(game, [(:ambitions, "cheer him on"), (:chores, "pitch in")])
+    _ = enter(edit game, if game.phase == :morning { "1" } else { "sleep" })
   }
 }
 
@@ -1040,23 +1076,23 @@ test "a deed from before the call shows his first wish, and one from after it ha
   }
 
   var game = evening_of(17, subject)
-  _ = game.enter("ask thermometer")
-  game.expect_wishes([(:company, "let him be alone sometimes")])
-  _ = game.enter("sorry cupcake")
-  game.expect_wishes([(:company, now)])
+  _ = enter(edit game, "ask thermometer")
+  expect_wishes(game, [(:company, "let him be alone sometimes")])
+  _ = enter(edit game, "sorry cupcake")
+  expect_wishes(game, [(:company, now)])
 
-  game.skip_to(18)
-  _ = game.enter("sorry bus")
-  expect game.status(:bus) is some(:resolved(_))
-  game.expect_wishes([(:company, now)])
+  skip_to(edit game, 18)
+  _ = enter(edit game, "sorry bus")
+  expect status_of(game, :bus) is some(:resolved(_))
+  expect_wishes(game, [(:company, now)])
 }
 
 // What a player could work out by hand, from each deed and how it ended, without seeing the deal.
-fn Game.reason_back(self, subject: Subject, picks: [Bool]) -> Str? {
-  for at, past in reverse @ledge.incidents {
+fn reason_back(game: Game, subject: Subject, picks: [Bool]) -> Str? {
+  for at, past in reverse ledge_of(game).incidents {
     if past.thing.subject == subject and past.status is :resolved(outcome) {
       wanted_first = picks[at] == (outcome is :thanked | :taken_back)
-      return news.wish(subject, @deal.days[at].menu[if wanted_first { 0 } else { 1 }])
+      return news.wish(subject, deal_of(game).days[at].menu[if wanted_first { 0 } else { 1 }])
     }
   }
 
@@ -1071,87 +1107,89 @@ test "in any month, the wishes are what you could work out from your deeds and y
   picks = turns.map(turn => turn.is_first)
   var game = Game.new(seed), told = List<(Subject, Text)>()
   for day, turn in turns {
-    _ = game.enter(if turn.is_first { "1" } else { "2" })
+    _ = enter(edit game, if turn.is_first { "1" } else { "2" })
     for (verb, days_ago) in turn.remarks {
-      _ = game.enter("{verb.name} {game.deal.days[max(day - days_ago, 0)].thing.name}")
+      _ = enter(edit game, "{verb.name} {deal_of(game).days[max(day - days_ago, 0)].thing.name}")
     }
 
-    answer = game.enter("guess {guesses[day].name}")
+    answer = enter(edit game, "guess {guesses[day].name}")
     if answer.cut_text("now he wants you to ") is (_, some(rest)) {
       told.push((guesses[day], rest.cut('.').0))
     }
 
-    game.expect_wishes(Subject.all.filter_map(subject => {
+    expect_wishes(game, Subject.all.filter_map(subject => {
       if told.first_where(pair => pair.0 == subject) is some(pair) { return (subject, pair.1[..]) }
-      (subject, try game.reason_back(subject, picks))
+      (subject, try reason_back(game, subject, picks))
     }))
 
-    _ = game.enter("sleep")
+    _ = enter(edit game, "sleep")
   }
 }
 
-fn Game.unknown_answer(self) -> Text {
-  "That isn't something you can do here. You can type:\n" + text_of([commands, @prompt()])
+fn unknown_answer(game: Game) -> Text {
+  "That isn't something you can do here. You can type:\n" + text_of([commands, game.prompt()])
 }
 
 test "wondering aloud on the last evening loses neither the last talk nor the ending" {
   var game = evening_of(28)
   line = each("quit?", "next?", "exit?", "quit?!", "?quit", "sleep?", "go to bed?")
-  expect game.free_answer(line) == game.unknown_answer()
-  expect game.enter("ask lasagna").contains("That's the lasagna cleared away.")
-  expect game.enter("").starts_with("--- The first of March ---")
+  expect free_answer(game, line) == unknown_answer(game)
+  expect enter(edit game, "ask lasagna").contains("That's the lasagna cleared away.")
+  expect enter(edit game, "").starts_with("--- The first of March ---")
 }
 
 test "wondering aloud in the morning gets the day's choices again" {
   game = morning_of(5)
   expect game.phase == :morning
-  expect game.free_answer(each("quit?", "next?")) == game.unknown_answer()
+  expect free_answer(game, each("quit?", "next?")) == unknown_answer(game)
 }
 
 test "wondering aloud at night leaves him in bed" {
   var game = evening_of(1)
-  _ = game.enter("ask taxi")
+  _ = enter(edit game, "ask taxi")
   expect game.phase == :night
-  expect game.free_answer("bed?") == game.unknown_answer()
-  expect game.enter("").starts_with("--- Day 2 ")
+  expect free_answer(game, "bed?") == unknown_answer(game)
+  expect enter(edit game, "").starts_with("--- Day 2 ")
 }
 
 test "wondering aloud drops his check" {
   var game = evening_of(5)
-  expect game.enter("I'm so sorry for the lasagna") == checking("apologizing for the lasagna")
-  expect game.enter("quit?") == evening_of(5).unknown_answer()
-  expect game.enter("yes").starts_with("Martin isn't waiting for an answer.")
+  expect enter(edit game, "I'm so sorry for the lasagna") == checking("apologizing for the lasagna")
+  expect enter(edit game, "quit?") == unknown_answer(evening_of(5))
+  expect enter(edit game, "yes").starts_with("Martin isn't waiting for an answer.")
   expect game == evening_of(5)
 }
 
 test "with no question mark, sleeping and leaving need no confirming" {
   var sleeper = evening_of(5), leaver = evening_of(5)
-  expect sleeper.enter(each("Next!", "bed", "goodnight", "go to bed.")).starts_with("--- Day 6 ")
-  expect leaver.enter(each("QUIT!", "exit")).starts_with("You slip out") and leaver.phase == :over
+  expect enter(edit sleeper, each("Next!", "bed", "goodnight", "go to bed."))
+    .starts_with("--- Day 6 ")
+  expect enter(edit leaver, each("QUIT!", "exit")).starts_with("You slip out")
+    and leaver.phase == :over
 }
 
 test "a mark such as \"…\" spoils a command's word, but only ends a word in talk" {
   var game = evening_of(5)
-  expect game.free_answer(each("quit…", "sleep…", "diary—taxi")) == game.unknown_answer()
-  expect game.free_answer("diary “taxi”").starts_with("Day 1. You miss the last train")
-  expect game.enter("ask—taxi") == checking("asking about the taxi")
+  expect free_answer(game, each("quit…", "sleep…", "diary—taxi")) == unknown_answer(game)
+  expect free_answer(game, "diary “taxi”").starts_with("Day 1. You miss the last train")
+  expect enter(edit game, "ask—taxi") == checking("asking about the taxi")
   game = evening_of(5)
-  expect game.enter("sleep...").starts_with("--- Day 6 ")
+  expect enter(edit game, "sleep...").starts_with("--- Day 6 ")
 }
 
 test "a question mark doesn't get in the way of looking back or asking" {
   var game = evening_of(5), unmarked = evening_of(5)
   line = each("help", "think", "wishes", "diary", "ask lasagna")
-  expect game.enter("{line}?") == unmarked.enter(line)
+  expect enter(edit game, "{line}?") == enter(edit unmarked, line)
   expect game == unmarked
 }
 
 test "an apology for the skillet doesn't spoil the rug that it messed up" {
   var game = evening_of(18)
-  expect game.enter("sorry the skillet messed up the rug")
+  expect enter(edit game, "sorry the skillet messed up the rug")
     == checking("apologizing for the skillet")
-  _ = game.enter("yes")
-  expect game.resolved() == [(:skillet, :taken_back)]
+  _ = enter(edit game, "yes")
+  expect resolved(game) == [(:skillet, :taken_back)]
 }
 
 test "he hears an apology for the skillet, with or without a \"let me\"" {
@@ -1162,18 +1200,18 @@ test "he hears an apology for the skillet, with or without a \"let me\"" {
     "let me apologize for the skillet mess",
     "Martin, let me apologize for the skillet",
   )
-  expect game.enter(line) == checking("apologizing for the skillet")
+  expect enter(edit game, line) == checking("apologizing for the skillet")
 }
 
 test "he hears the skillet in a question" {
   var game = evening_of(18)
-  expect game.refuses("ask about the skillet mess and the fern", "One thing at a time")
+  expect refuses(game, "ask about the skillet mess and the fern", "One thing at a time")
   line = each("ask about the skillet mess", "ask about the skillet me and you share")
-  expect game.enter(line) == checking("asking about the skillet")
+  expect enter(edit game, line) == checking("asking about the skillet")
 }
 
 test "the diary finds the skillet mess" {
   var game = evening_of(18)
-  entry = game.enter("diary skillet mess")
-  expect entry.starts_with("Day 17. ") and entry == game.enter("diary skillet")
+  entry = enter(edit game, "diary skillet mess")
+  expect entry.starts_with("Day 17. ") and entry == enter(edit game, "diary skillet")
 }
