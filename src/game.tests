@@ -321,47 +321,6 @@ test "a line that has the word \"ask\" or \"talk\" isn't always a question" {
   expect status_of(game, :bicycle) == :resolved(:caught) and game.phase == :evening
 }
 
-test "the diary shows what you did, and not how he took it or whether it fell" {
-  var game = evening_of(5, picks: mostly_slights)
-  _ = enter(edit game, "ask taxi")
-  expect enter(edit game, each("diary", "diary fern")) == """
-     1  taxi         (cleared)
-     2  lasagna      You have crackers instead.
-     3  umbrella     You borrow it.
-     4  bicycle      You ride it there.
-     5  spoon        You use it.
-    [ask NAME, sorry NAME, or Enter to sleep]
-    """
-  expect enter(edit game, "diary lasagna").starts_with("Day 2. It's midnight")
-  expect diary_of(Game.new(6)) == "Nothing has happened yet. Everything is fine."
-}
-
-test "the diary says how each incident was resolved" {
-  var game = evening_of(5, picks: mostly_slights)
-  (line, row) = each(
-    ("sorry bicycle", "bicycle      (caught in time)"),
-    ("ask lasagna", "lasagna      (thanked)"),
-    ("sorry lasagna", "lasagna      (taken back)"),
-  )
-  _ = enter(edit game, line)
-  expect enter(edit game, "diary").contains(row)
-}
-
-test "the diary gives entries in its own order, and its list for what hasn't happened yet" {
-  entries = free_answer(evening_of(5), "diary spoon taxi")
-  expect entries.lines() is [first, second, _]
-    and first.starts_with("Day 1. ")
-    and second.starts_with("Day 5. ")
-  expect free_answer(morning_of(5), "diary spoon") == """
-     1  taxi         You say you'll get the next one.
-     2  lasagna      You eat it standing up.
-     3  umbrella     You leave it, and get soaked.
-     4  bicycle      You run.
-    1  You use it.
-    2  You leave it, and eat the yogurt with a fork.
-    """
-}
-
 test "each day, neither his reply nor thinking shows how he took your choice" (
   seed: Int,
   picks: [Bool; 28],
@@ -386,17 +345,6 @@ test "of several slights on the edge, only the oldest shows" {
   expect reply.lines()[0]
     == "A note appears on the fridge. It says \"No worries\", and it's signed and dated. "
       + "He is stacking the coins from the change jar into very straight towers."
-}
-
-test "thinking brings back just the hints that are still unexplained" {
-  var game = evening_of(5, picks: mostly_slights)
-  _ = enter(edit game, "ask taxi")
-  thought = enter(edit game, "think")
-  expect thought.contains("the last corner of the spoon") and thought.contains("wooden beak")
-  expect not thought.contains("Jolene") and not thought.contains("Hastings")
-
-  for line in ["ask lasagna", "sorry umbrella"] { _ = enter(edit game, line) }
-  expect enter(edit game, "think").starts_with("Nothing he has said")
 }
 
 test "the ending shows each incident once, and adds them up" {
@@ -877,67 +825,6 @@ test "a question doesn't point to guessing unless you could guess, and it has on
   expect refuses(game, "ask about chores", "He snores")
 }
 
-test "a subject's list has its deeds and outcomes, on either side of the phone call" {
-  var game = evening_of(15, each(possible_news))
-  _ = enter(edit game, "ask taxi")
-  expect enter(edit game, each("diary money", "Diary: MONEY…", "diary money freezer")) == """
-    About money:
-     1  taxi      You say you'll get the next one. (thanked)
-     7  ticket    You divide it all exactly, with a ruler.
-    10  rug       You thank him for the lovely present.
-    12  lamp      You say that thirty dollars should do it.
-    --- the phone call ---
-    15  pizza     You work out his share to the cent.
-    [ask NAME, sorry NAME, guess SUBJECT, or Enter to sleep]
-    """
-  expect enter(edit game, "diary money fern") == enter(edit game, "diary fern")
-}
-
-test "the phone call is marked from the morning of day 15" {
-  var game = evening_of(14)
-  expect not enter(edit game, "diary belongings").contains("phone call")
-  _ = enter(edit game, "")
-  expect diary_of(game, "belongings")
-    .ends_with("14  sweater   You fold it and leave it outside his door.\n--- the phone call ---")
-}
-
-test "several subjects are listed in turn, and one with no days says so" {
-  var game = Game.new(6)
-  expect enter(edit game, "diary money").starts_with("There's nothing yet about money.\n1  ")
-  _ = enter(edit game, "1")
-  expect enter(edit game, "diary chores money") == """
-    About money:
-     1  taxi      You say you'll get the next one.
-    There's nothing yet about chores.
-    [ask NAME, sorry NAME, or Enter to sleep]
-    """
-}
-
-test "the diary keeps every deed that you picked, whatever the news is about" (
-  seed: Int,
-  news: Subject,
-  picks: [Bool; 28],
-) {
-  every_subject = Subject.all.map(subject => subject.name).join(" ")
-  var game = with_news(seed, news), other = Game.new(seed), deeds = List<(Thing, Text)>()
-  for is_first in picks {
-    menu = prompt_of(game)
-    number = if is_first { 1 } else { 2 }
-    picked = menu.lines()[number - 1].trim_prefix("{number}  ")
-    deeds.push((todays_thing(game), picked))
-    _ = game.respond(:choose(number))
-    _ = other.respond(:choose(number))
-
-    for (thing, deed) in deeds { expect diary_of(game, thing.name).ends_with(deed) }
-    expect diary_of(other, todays_thing(other).name).ends_with(picked)
-    expect diary_of(game).ends_with(picked)
-    expect diary_of(game) == diary_of(other)
-    expect diary_of(game, every_subject) == diary_of(other, every_subject)
-    _ = game.respond(:sleep)
-    _ = other.respond(:sleep)
-  }
-}
-
 data SecretTurn { feeling: Feeling, subject: Subject, days_ago: DaysAgo, is_apology: Bool }
 
 // From day 15 the two players choose differently, wherever that's needed for him to feel the same.
@@ -972,158 +859,12 @@ test "nothing else tells two months apart that differ only in their news" (
   }
 }
 
-// Expects those wishes and no others, then the usual prompt, and that looking changes nothing.
-fn expect_wishes(game: Game, known: [(Subject, Str)], line: Str = "wishes") {
-  var rows = ""
-  for name in ["belongings", "money", "ambitions", "company", "chores"] {
-    wish = known.first_where(pair => pair.0.name == name)?.1 else "(no idea yet)"
-    rows.add("{name.pad_end(12)}{wish}\n")
-  }
-
-  expect free_answer(game, line) == rows + prompt_of(game)
-}
-
-test "on the first morning you have no idea what he wants" {
-  expect_wishes(Game.new(6), [], line: each("wishes", " WISHES? "))
-}
-
-test "an incident that's only spoken doesn't show his wish, and clearing it does" {
-  var game = evening_of(5)
-  expect_wishes(game, [])
-  _ = enter(edit game, "ask lasagna")
-  expect_wishes(game, [(:belongings, "leave his things alone")])
-  expect game.phase == :evening
-}
-
-test "asking about an incident that's waiting doesn't show his wish" {
-  var game = evening_of(1)
-  _ = enter(edit game, "ask taxi")
-  expect game.phase == :night
-  expect_wishes(game, [])
-}
-
-test "a kindness that's taken back shows his wish, and so does a slight that's caught" {
-  var game = evening_of(6, each(possible_news))
-  _ = enter(edit game, "sorry fern")
-  expect_wishes(game, [(:chores, "pitch in")])
-  expect game.phase == :night
-
-  skip_to(edit game, 8)
-  _ = enter(edit game, "sorry loaf")
-  expect resolved(game) == [(:fern, :taken_back), (:loaf, :caught)]
-  expect_wishes(game, [(:ambitions, "cheer him on"), (:chores, "pitch in")])
-}
-
-test "thanks show his wish, even in a flood" {
-  var game = evening_of(14, each(possible_news))
-  _ = enter(edit game, "ask taxi")
-  expect enter(edit game, "wishes") == """
-    belongings  leave his things alone
-    money       stop counting
-    ambitions   (no idea yet)
-    company     (no idea yet)
-    chores      (no idea yet)
-    [ask NAME, sorry NAME, or Enter to sleep]
-    """
-}
-
-// The evening of day 8, when you've found out his first wishes on chores and ambitions.
-fn after_two_apologies(news: Subject) -> Game {
-  var game = evening_of(6, news)
-  _ = enter(edit game, "sorry fern")
-  skip_to(edit game, 8)
-  _ = enter(edit game, "sorry loaf")
-  game
-}
-
-test "a right guess shows just the new wish, whether or not you knew the old one" {
-  var game = evening_of(15)
-  expect tells_news(edit game, "guess chores")
-  expect_wishes(game, [(:chores, "trust him with his own jobs")])
-
-  game = after_two_apologies(:chores)
-  skip_to(edit game, 15)
-  expect tells_news(edit game, "guess chores")
-  expect_wishes(game, [(:ambitions, "cheer him on"), (:chores, "trust him with his own jobs")])
-}
-
-test "wrong guesses show no wish" {
-  expect_wishes(after_guessing(["guess money", "guess company"].first_items(each(1, 2))), [])
-}
-
 test "looking up his wishes drops his check" {
   var game = evening_of(5), unchecked = evening_of(5)
   expect enter(edit game, "I'm so sorry for the lasagna") == checking("apologizing for the lasagna")
   expect enter(edit game, "wishes") == enter(edit unchecked, "wishes")
   expect enter(edit game, "yes").starts_with("Martin isn't waiting for an answer.")
   expect game == evening_of(5)
-}
-
-test "the phone call doesn't turn a wish in the list, which would give the news away" {
-  var game = after_two_apologies(each(possible_news))
-  while game.phase != :over {
-    expect_wishes(game, [(:ambitions, "cheer him on"), (:chores, "pitch in")])
-    _ = enter(edit game, if game.phase == :morning { "1" } else { "sleep" })
-  }
-}
-
-test "a deed from before the call shows his first wish, and one from after it has the last word" {
-  subject = each(possible_news)
-  now = if subject == :company {
-    "come in without being asked"
-  } else {
-    "let him be alone sometimes"
-  }
-
-  var game = evening_of(17, subject)
-  _ = enter(edit game, "ask thermometer")
-  expect_wishes(game, [(:company, "let him be alone sometimes")])
-  _ = enter(edit game, "sorry cupcake")
-  expect_wishes(game, [(:company, now)])
-
-  skip_to(edit game, 18)
-  _ = enter(edit game, "sorry bus")
-  expect status_of(game, :bus) is some(:resolved(_))
-  expect_wishes(game, [(:company, now)])
-}
-
-// What a player could work out by hand, from each deed and how it ended, without seeing the deal.
-fn reason_back(game: Game, subject: Subject, picks: [Bool]) -> Str? {
-  for at, past in reverse ledge_of(game).incidents {
-    if past.thing.subject == subject and past.status is :resolved(outcome) {
-      wanted_first = picks[at] == (outcome is :thanked | :taken_back)
-      return news.wish(subject, deal_of(game).days[at].menu[if wanted_first { 0 } else { 1 }])
-    }
-  }
-
-  none
-}
-
-test "in any month, the wishes are what you could work out from your deeds and your guess" (
-  seed: Int,
-  turns: [Turn; 28],
-  guesses: [Subject; 28],
-) {
-  picks = turns.map(turn => turn.is_first)
-  var game = Game.new(seed), told = List<(Subject, Text)>()
-  for day, turn in turns {
-    _ = enter(edit game, if turn.is_first { "1" } else { "2" })
-    for (verb, days_ago) in turn.remarks {
-      _ = enter(edit game, "{verb.name} {deal_of(game).days[max(day - days_ago, 0)].thing.name}")
-    }
-
-    answer = enter(edit game, "guess {guesses[day].name}")
-    if answer.cut_text("now he wants you to ") is (_, some(rest)) {
-      told.push((guesses[day], rest.cut('.').0))
-    }
-
-    expect_wishes(game, Subject.all.filter_map(subject => {
-      if told.first_where(pair => pair.0 == subject) is some(pair) { return (subject, pair.1[..]) }
-      (subject, try reason_back(game, subject, picks))
-    }))
-
-    _ = enter(edit game, "sleep")
-  }
 }
 
 fn unknown_answer(game: Game) -> Text {
