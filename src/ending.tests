@@ -1,3 +1,7 @@
+import ./game {
+  Game, after_guessing, cause, deal_of, enter, evening_of, finish, ledge_of, mostly_slights,
+  tells_news, text_of, todays_thing,
+}
 import ./page
 import ./things { Thing }
 
@@ -59,4 +63,77 @@ test "the picture has a row for each position, up to the edge" {
     "| (-oboe)",
     "'========== the edge ==========",
   ])
+}
+
+test "the ending shows each incident once, and adds them up" {
+  var game = evening_of(5, picks: mostly_slights)
+  _ = enter(edit game, "ask lasagna")
+  expect text_of(narrate(ledge_of(game), deal_of(game), Guesses.new())).ends_with("""
+    Still waiting (2):
+    | (-spoon)
+    |
+    | (-bicycle)
+    |
+    |
+    '========== the edge ==========
+    Spoken, but never understood (2): -taxi -umbrella
+    Resolved (1): +lasagna
+    Warmth: -4. You end as strangers (ending 1 of 4).
+    """)
+}
+
+test "the ending tells the news, and what your guess earned" {
+  (lines, verdict): (List<Str>, Str) = each(
+    ([], "You never guessed it, which earned no warmth."),
+    (["guess money", "guess company"], "You never guessed it, which earned no warmth."),
+    (["guess chores"], "Your first guess was right, which earned 4 warmth."),
+    (["guess money", "guess chores"], "Your second guess was right, which earned 2 warmth."),
+  )
+  var game = after_guessing(lines)
+  expect finish(edit game).contains("however it looks.\"\n{verdict}")
+}
+
+test "a right guess on the last evening counts in the ending" {
+  var game = evening_of(28)
+  expect tells_news(edit game, "guess chores")
+  said = finish(edit game)
+  expect said.contains("Your first guess was right, which earned 4 warmth.")
+  expect said.contains("Warmth: -6.")
+}
+
+// A listener asks about all that fell. A learner also remembers what that showed about a subject.
+type Player = silent | listener | learner
+
+fn ending_for(player: Player, seed: Int) -> Ending {
+  var game = Game.new(seed)
+  while game.phase != :over {
+    subject = todays_thing(game).subject
+    has_learned = ledge_of(game).incidents
+      .any(past => past.thing.subject == subject and past.status is :resolved(_))
+    _ = if player == :learner and has_learned {
+      cause(edit game, :kindness)
+    } else {
+      enter(edit game, "1")
+    }
+
+    if player != :silent {
+      for fallen in ledge_of(game).incidents.filter(incident => incident.status is :spoken(_)) {
+        _ = enter(edit game, "ask {fallen.thing.name}")
+      }
+    }
+
+    _ = enter(edit game, "")
+  }
+
+  earned_by(ledge_of(game).warmth())
+}
+
+test "the closer you listen, the better it usually ends" {
+  (player, usual) = each(
+    (Player.silent, Ending.strangers),
+    (Player.listener, Ending.friends),
+    (Player.learner, Ending.family),
+  )
+  endings = List.filled_by(100, seed => ending_for(player, seed))
+  expect endings.count(reached => reached == usual) > 60
 }

@@ -74,6 +74,8 @@ pub fn ledge_of(game: Game) -> read Ledge { game.ledge }
 
 pub fn deal_of(game: Game) -> read Deal { game.deal }
 
+pub fn trifles_of(game: Game) -> [Thing] { game.outburst_trifles }
+
 pub fn todays_thing(game: Game) -> Thing { game.today().thing }
 
 pub fn prompt_of(game: Game) -> Text { text_of([game.prompt()]) }
@@ -347,60 +349,6 @@ test "of several slights on the edge, only the oldest shows" {
       + "He is stacking the coins from the change jar into very straight towers."
 }
 
-test "the ending shows each incident once, and adds them up" {
-  var game = evening_of(5, picks: mostly_slights)
-  _ = enter(edit game, "ask lasagna")
-  expect text_of(ending.narrate(ledge_of(game), deal_of(game), Guesses.new())).ends_with("""
-    Still waiting (2):
-    | (-spoon)
-    |
-    | (-bicycle)
-    |
-    |
-    '========== the edge ==========
-    Spoken, but never understood (2): -taxi -umbrella
-    Resolved (1): +lasagna
-    Warmth: -4. You end as strangers (ending 1 of 4).
-    """)
-}
-
-// A listener asks about all that fell. A learner also remembers what that showed about a subject.
-type Player = silent | listener | learner
-
-fn ending_for(player: Player, seed: Int) -> ending.Ending {
-  var game = Game.new(seed)
-  while game.phase != :over {
-    subject = todays_thing(game).subject
-    has_learned = ledge_of(game).incidents
-      .any(past => past.thing.subject == subject and past.status is :resolved(_))
-    _ = if player == :learner and has_learned {
-      cause(edit game, :kindness)
-    } else {
-      enter(edit game, "1")
-    }
-
-    if player != :silent {
-      for fallen in ledge_of(game).incidents.filter(incident => incident.status is :spoken(_)) {
-        _ = enter(edit game, "ask {fallen.thing.name}")
-      }
-    }
-
-    _ = enter(edit game, "")
-  }
-
-  ending.earned_by(ledge_of(game).warmth())
-}
-
-test "the closer you listen, the better it usually ends" {
-  (player, usual) = each(
-    (Player.silent, ending.Ending.strangers),
-    (Player.listener, ending.Ending.friends),
-    (Player.learner, ending.Ending.family),
-  )
-  endings = List.filled_by(100, seed => ending_for(player, seed))
-  expect endings.count(reached => reached == usual) > 60
-}
-
 test "any month ends, with each hint printed and every line fitting a terminal" (
   seed: Int,
   turns: [Turn; 28],
@@ -601,139 +549,6 @@ test "in any month, a loose line and a yes do what the plain line does, and a no
   }
 }
 
-test "the news changes the score, but not when things fall" {
-  var game = evening_of(1, each(possible_news))
-  expect ends_warmer_by(edit game, 0)
-  expect game.outburst_trifles
-    == [5, 12, 17, 20, 23, 25].map(day => deal_of(game).days[day - 1].thing)
-}
-
-test "what you did before the news keeps its meaning" {
-  var game = evening_of(17, each(possible_news))
-  expect enter(edit game, "ask loaf").contains("You reviewed it with your mouth full")
-  expect enter(edit game, "ask thermometer").contains("I was damp, and I had to host")
-  expect enter(edit game, "ask fern").contains("I remembered on the train")
-  expect diary_of(game, "fern").ends_with("You water it.")
-}
-
-test "what you do after the news goes by his new wish" {
-  news = each(possible_news)
-  var game = evening_of(15, news)
-  _ = enter(edit game, each("think", "guess {news.name}"))
-  skip_to(edit game, 16)
-  _ = enter(edit game, "sorry cupcake")
-  expect resolved(game) == [(:cupcake, if news == :company { :taken_back } else { :caught })]
-  expect diary_of(game, "cupcake").ends_with("You burst in, singing.")
-}
-
-test "a guess before day 15 changes nothing" {
-  subject = each(possible_news)
-  game = evening_of(14, subject)
-  expect refuses(game, "guess {subject.name}", "nothing to guess yet")
-  expect free_answer(game, "guess {subject.name}") == free_answer(game, "guess money")
-}
-
-test "a right first guess gets the news, and is worth 4 once" {
-  subject = each(possible_news)
-  var game = evening_of(15, subject)
-  before = game
-  expect tells_news(edit game, "Guess {subject.name}?")
-  expect diary_of(game) == diary_of(before)
-  expect diary.loose_ends(ledge_of(game)) == diary.loose_ends(ledge_of(before))
-  for again in [subject, :money] {
-    expect refuses(game, "guess {again.name}", "already guessed")
-  }
-
-  expect ends_warmer_by(edit game, 4)
-}
-
-test "with the news, he says what he wants now" {
-  (subject, wish) = each(
-    (Subject.ambitions, "tell him the truth"),
-    (Subject.company, "come in without being asked"),
-    (Subject.chores, "trust him with his own jobs"),
-  )
-  var game = evening_of(15, subject)
-  expect enter(edit game, "guess {subject.name}").contains("now he wants you to {wish}.")
-}
-
-test "a wrong guess sends him to bed, and a right second one is worth 2" {
-  subject = each(possible_news)
-  var game = evening_of(15, subject)
-  expect enter(edit game, "guess money").contains("It isn't about money") and game.phase == :night
-  expect refuses(game, "guess {subject.name}", "only guess while he's up")
-
-  _ = enter(edit game, "")
-  expect refuses(game, "guess {subject.name}", "this evening")
-  _ = enter(edit game, "1")
-  expect refuses(game, "guess money", "already told you that it isn't about money")
-  expect refuses(game, "guess company chores", "One subject at a time")
-  expect refuses(game, "guess", "belongings, money, ambitions, company or chores")
-  expect tells_news(edit game, "guess {subject.name}")
-  expect ends_warmer_by(edit game, 2)
-}
-
-test "after two wrong guesses he won't discuss it, and they cost no warmth" {
-  subject = each(possible_news)
-  var game = evening_of(15, subject)
-  _ = enter(edit game, "guess money")
-  skip_to(edit game, 16)
-  expect enter(edit game, "guess belongings").contains("won't discuss it again")
-    and game.phase == :night
-  skip_to(edit game, 17)
-  expect refuses(game, "guess {subject.name}", "You've had your two guesses.")
-  expect ends_warmer_by(edit game, 0)
-}
-
-test "a guess that fails for several reasons is told the first" {
-  expect refuses(morning_of(14), "guess money", "There's nothing to guess yet.")
-  expect refuses(
-    morning_of(15),
-    "guess money chores",
-    "You can talk this evening, and make your guess then.",
-  )
-
-  var game = evening_of(15)
-  for line in ["guess chores", "sleep"] { _ = enter(edit game, line) }
-  expect refuses(game, "guess", "You've already guessed his news.")
-
-  game = after_guessing(["guess money"])
-  _ = enter(edit game, "guess company")
-  expect game.phase == :night
-  expect refuses(game, "guess money", "You've had your two guesses. He won't discuss it again.")
-}
-
-test "the prompt offers a guess while you have one left" {
-  (game, is_offered) = each(
-    (evening_of(14), false),
-    (evening_of(15), true),
-    (evening_of(28), true),
-    (after_guessing(["guess money"]), true),
-    (after_guessing(["guess chores"]), false),
-    (after_guessing(["guess money", "guess company"]), false),
-  )
-  expect prompt_of(game).contains("guess SUBJECT") == is_offered
-}
-
-test "the ending tells the news, and what your guess earned" {
-  (lines, verdict): (List<Str>, Str) = each(
-    ([], "You never guessed it, which earned no warmth."),
-    (["guess money", "guess company"], "You never guessed it, which earned no warmth."),
-    (["guess chores"], "Your first guess was right, which earned 4 warmth."),
-    (["guess money", "guess chores"], "Your second guess was right, which earned 2 warmth."),
-  )
-  var game = after_guessing(lines)
-  expect finish(edit game).contains("however it looks.\"\n{verdict}")
-}
-
-test "a right guess on the last evening counts in the ending" {
-  var game = evening_of(28)
-  expect tells_news(edit game, "guess chores")
-  said = finish(edit game)
-  expect said.contains("Your first guess was right, which earned 4 warmth.")
-  expect said.contains("Warmth: -6.")
-}
-
 test "he checks a loose guess, and only a yes uses it" {
   subject = each(possible_news)
   var game = evening_of(15, subject)
@@ -757,106 +572,6 @@ test "he doesn't check a guess that wouldn't count" {
     after_guessing(["guess belongings", "guess company"]),
   )
   expect free_answer(game, "I guess it's money") == free_answer(game, "guess money")
-}
-
-fn thanked(game: Game) -> List<Thing> {
-  resolved(game).filter_map(((thing, outcome)) => if outcome == :thanked { thing } else { none })
-}
-
-test "floods stop on day 15, and come back with a right guess" {
-  subject = each(possible_news)
-  var game = evening_of(14, subject)
-  _ = enter(edit game, "ask taxi")
-  expect thanked(game) == [:taxi, :rug, :sweater]
-
-  game = evening_of(15, subject)
-  expect not enter(edit game, "ask taxi").contains("And the")
-  expect thanked(game) == [:taxi]
-
-  for line in ["guess {subject.name}", "ask taxi"] { _ = enter(edit game, line) }
-  expect thanked(game) == [:taxi]
-  _ = enter(edit game, "ask umbrella")
-  expect thanked(game) == [:taxi, :umbrella, :fern, :rug, :faucet, :sweater]
-}
-
-test "wrong guesses don't bring floods back" {
-  var game = after_guessing(["guess money", "guess company"].first_items(each(1, 2)))
-  _ = enter(edit game, "ask umbrella")
-  expect thanked(game) == [:umbrella]
-}
-
-test "day 15 opens with the same notice in every month, and no other day does" (seed: Int) {
-  var game = Game.new(seed)
-  for day in 2..=28 {
-    _ = enter(edit game, "1")
-    morning = game.respond(:sleep)
-    expect morning[1..morning.size - 2] == if day == 15 { news.notice } else { [] }
-  }
-}
-
-test "the notice explains the call, the floods and the guesses" {
-  notice = text_of(news.notice)
-  for words in ["phone call", "turned around", "floods of gratitude", "two guesses"] {
-    expect notice.contains(words)
-  }
-
-  expect Subject.all.all(subject => notice.contains(subject.name))
-}
-
-const pointer = "type \"guess\""
-
-test "a question about a subject is free, and points to guessing" {
-  game = evening_of(15, each(possible_news))
-  line = each("ask about money", "ask chores", "talk company or chores", "ask about money, freezer")
-  expect refuses(game, line, pointer)
-}
-
-test "a question doesn't point to guessing unless you could guess, and it has only a subject" {
-  var game = evening_of(14)
-  expect refuses(game, "ask about money", "About what?")
-
-  game = each(after_guessing(["guess chores"]), after_guessing(["guess money", "guess company"]))
-  expect refuses(game, "ask about money", "About what?")
-
-  game = evening_of(15)
-  expect refuses(game, "ask about it", "About what?")
-  expect enter(edit game, "ask about the taxi money") == checking("asking about the taxi")
-  _ = enter(edit game, "guess money")
-  expect refuses(game, "ask about chores", "He snores")
-}
-
-data SecretTurn { feeling: Feeling, subject: Subject, days_ago: DaysAgo, is_apology: Bool }
-
-// From day 15 the two players choose differently, wherever that's needed for him to feel the same.
-test "nothing else tells two months apart that differ only in their news" (
-  seed: Int,
-  news: [Subject; 2],
-  turns: [SecretTurn; 28],
-) {
-  var first = with_news(seed, news[0]), second = with_news(seed, news[1])
-  expect first.opening() == second.opening()
-  for day, turn in turns {
-    name = turn.subject.name
-    expect enter(edit first, "guess {name}") == enter(edit second, "guess {name}")
-    expect cause(edit first, turn.feeling) == cause(edit second, turn.feeling)
-
-    var lines: List<Text> = ["think", "help", "ask about {name}", "I guess {name}", "no"]
-    lines.push("guess {name} and {if turn.subject == :money { "chores" } else { "money" }}")
-
-    // What he admits about those choices may differ, and so may a right guess.
-    at = max(day - turn.days_ago, 0)
-    past = deal_of(first).days[at].thing
-    if at < 14 or not news.has(past.subject) {
-      lines.push("{if turn.is_apology { "sorry" } else { "ask" }} {past.name}")
-    }
-
-    if day < 14 or not news.has(turn.subject) { lines.push("guess {name}") }
-    lines.extend(["guess {name} {name}", "wishes"])
-    if day < 27 { lines.extend(["sleep", "wishes"]) }
-    for line in lines {
-      expect (line, enter(edit first, line)) == (line, enter(edit second, line))
-    }
-  }
 }
 
 test "looking up his wishes drops his check" {
