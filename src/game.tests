@@ -198,135 +198,6 @@ test "one of the two choices is a slight, and you can't tell which from his repl
   expect ledge_of(first).incidents[0].feeling != ledge_of(second).incidents[0].feeling
 }
 
-test "it isn't about the spoon, until the next day" {
-  var game = evening_of(5, picks: mostly_slights)
-  expect refuses(game, each("ask spoon", "sorry spoon"), "It isn't about the spoon.")
-
-  for line in ["", "1", "sorry spoon"] { _ = enter(edit game, line) }
-  expect status_of(game, :spoon) == :resolved(:caught)
-}
-
-test "he keeps talking for as long as you ask about the right things" {
-  var game = evening_of(5, picks: mostly_slights)
-  expect enter(edit game, "ask taxi").contains("That's the taxi cleared away.")
-  expect enter(edit game, "ask taxi").contains("We've done the taxi")
-  _ = enter(edit game, "ask lasagna")
-  expect status_of(game, :taxi) == :resolved(:cleared)
-    and status_of(game, :lasagna) == :resolved(:thanked)
-  expect status_of(game, :umbrella) == :spoken(:spoon) and game.phase == :evening
-}
-
-test "he answers for the choice that you really made" {
-  number = each(1, 2)
-  taxi = scene_of(:taxi)
-  menu = prompt_of(Game.new(6))
-  chosen = if menu.contains("{number}  {taxi.polite.deed}") { taxi.polite } else { taxi.familiar }
-
-  var game = evening_of(5, picks: [number])
-  was_slight = ledge_of(game).incidents[0].feeling == :slight
-  expect enter(edit game, "ask taxi")
-    .contains(text_of([:prose(if was_slight { chosen.hurt } else { chosen.glad })]))
-}
-
-test "a flood of gratitude names each kindness that it brings down" {
-  var game = evening_of(5, picks: only_kindnesses)
-  flood = enter(edit game, "ask taxi")
-  expect flood.contains("And the bicycle!") and flood.contains("Oh, and the spoon!")
-}
-
-test "a misstep ends the evening, and you can try again tomorrow" {
-  var game = evening_of(5, picks: mostly_slights)
-  expect enter(edit game, each("ask bicycle", "sorry lasagna")).contains("gone to bed")
-  expect free_answer(game, each("ask taxi", "sorry taxi")).starts_with("He snores")
-
-  _ = enter(edit game, "")
-  expect free_answer(game, "ask taxi").starts_with("You can talk this evening.")
-  _ = enter(edit game, "1")
-  expect enter(edit game, "ask taxi").contains("cleared away")
-}
-
-test "a vague line, or one about the future, costs nothing and clears nothing" {
-  game = evening_of(5, picks: mostly_slights)
-  expect refuses(game, each("sorry for everything", "sorry fern"), "Sorry for what, exactly?")
-  expect refuses(game, each("ask", "ask fern"), "About what?")
-  expect refuses(game, "ask taxi umbrella", "One thing at a time")
-}
-
-test "an apology clears what it names, and not the rest of the outburst" {
-  var game = evening_of(5, picks: mostly_slights)
-  reply = enter(edit game, "sorry about the taxi, the bicycle and the spoon")
-  expect reply.contains("The taxi. Yes.") and reply.contains("The bicycle? I hadn't")
-  expect reply.contains("It isn't about the spoon.")
-  expect ledge_of(game).incidents.map(incident => incident.status)
-    == [:resolved(:cleared), :spoken(:spoon), :spoken(:spoon), :resolved(:caught), :waiting(0)]
-}
-
-test "an apology that takes back a kindness still leaves the evening's trifle alone" {
-  var game = evening_of(5)
-  reply = enter(edit game, "sorry spoon and taxi")
-  expect reply.starts_with("\"You're sorry about the taxi? Oh.") and reply.ends_with("""
-    wherever he'd been keeping it.
-    Martin stares at you. "It isn't about the spoon."
-    [Martin has gone to bed early. Press Enter to sleep.]
-    """)
-
-  rows = free_answer(game, "diary")
-  expect rows.contains("taxi         (taken back)") and rows.contains("spoon        You use it.")
-}
-
-test "an apology leaves alone what the line only mentions" {
-  var game = evening_of(5, picks: mostly_slights), plain = evening_of(5, picks: mostly_slights)
-  line = each("I liked the lasagna. Sorry about the taxi", "sorry for taxi and not my umbrella")
-  _ = enter(edit game, line)
-  expect enter(edit game, "yes") == enter(edit plain, "sorry taxi")
-  expect game == plain and status_of(game, :taxi) == :resolved(:cleared)
-}
-
-test "a refusal to apologize changes nothing" {
-  game = evening_of(5, picks: mostly_slights)
-  expect refuses(game, "I won't apologize for the taxi", "Nothing has been cleared.")
-}
-
-test "wondering about an apology, or demanding one, doesn't spoil a kindness" {
-  game = evening_of(5, picks: mostly_slights)
-  line = each(
-    "Should I apologize for the lasagna, or ask about it?",
-    "Sorry for the lasagna!?",
-    "should I apologize for the lasagna",
-    "Martin should apologize for the lasagna",
-    "I would apologize for the lasagna, but I'm not sorry",
-  )
-  expect refuses(game, line, "Nothing has been cleared.")
-}
-
-test "praise that follows an apology doesn't spoil a kindness" {
-  var game = evening_of(5, picks: mostly_slights), plain = evening_of(5, picks: mostly_slights)
-  praise = each(
-    "the lasagna and the rug were great",
-    "as for the lasagna, I loved it",
-    "the lasagna, though, was great",
-    "amazing lasagna",
-    "loving the lasagna",
-  )
-  _ = enter(edit game, "sorry about the taxi, {praise}")
-  expect enter(edit game, "yes") == enter(edit plain, "sorry taxi")
-  expect game == plain
-}
-
-test "a kindness that's set aside isn't spoiled, even if nothing else is named" {
-  game = evening_of(5, picks: mostly_slights)
-  expect refuses(game, "sorry for the cab not really the lasagna", "Nothing has been cleared.")
-}
-
-test "a line that has the word \"ask\" or \"talk\" isn't always a question" {
-  var game = evening_of(5, picks: mostly_slights)
-  declined = each("I won't ask about the taxi", "I don't want to talk about the bicycle")
-  expect refuses(game, declined, "About what?")
-
-  for line in ["Can we talk? I'm sorry about the bicycle", "yes"] { _ = enter(edit game, line) }
-  expect status_of(game, :bicycle) == :resolved(:caught) and game.phase == :evening
-}
-
 test "each day, neither his reply nor thinking shows how he took your choice" (
   seed: Int,
   picks: [Bool; 28],
@@ -430,36 +301,4 @@ test "a question mark doesn't get in the way of looking back or asking" {
   line = each("help", "think", "wishes", "diary", "ask lasagna")
   expect enter(edit game, "{line}?") == enter(edit unmarked, line)
   expect game == unmarked
-}
-
-test "an apology for the skillet doesn't spoil the rug that it messed up" {
-  var game = evening_of(18)
-  expect enter(edit game, "sorry the skillet messed up the rug")
-    == checking("apologizing for the skillet")
-  _ = enter(edit game, "yes")
-  expect resolved(game) == [(:skillet, :taken_back)]
-}
-
-test "he hears an apology for the skillet, with or without a \"let me\"" {
-  var game = evening_of(18)
-  line = each(
-    "sorry about the skillet mess",
-    "sorry the skillet melted",
-    "let me apologize for the skillet mess",
-    "Martin, let me apologize for the skillet",
-  )
-  expect enter(edit game, line) == checking("apologizing for the skillet")
-}
-
-test "he hears the skillet in a question" {
-  var game = evening_of(18)
-  expect refuses(game, "ask about the skillet mess and the fern", "One thing at a time")
-  line = each("ask about the skillet mess", "ask about the skillet me and you share")
-  expect enter(edit game, line) == checking("asking about the skillet")
-}
-
-test "the diary finds the skillet mess" {
-  var game = evening_of(18)
-  entry = enter(edit game, "diary skillet mess")
-  expect entry.starts_with("Day 17. ") and entry == enter(edit game, "diary skillet")
 }

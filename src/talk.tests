@@ -1,3 +1,7 @@
+import ./game {
+  Game, enter, evening_of, free_answer, ledge_of, mostly_slights, only_kindnesses, prompt_of,
+  refuses, status_of, text_of,
+}
 import ./scenes/scene { Manner }
 import ./things { Subject }
 
@@ -93,4 +97,82 @@ test "asking too soon doesn't give away how he took it" {
   var slighted = ledge_with(:fern, :slight, false), pleased = ledge_with(:fern, :kindness, false)
   expect ask(edit slighted, wanting(:polite, :fern), :fern)
     == ask(edit pleased, wanting(:familiar, :fern), :fern)
+}
+
+// The rest play an evening of the game.
+
+test "he keeps talking for as long as you ask about the right things" {
+  var game = evening_of(5, picks: mostly_slights)
+  expect enter(edit game, "ask taxi").contains("That's the taxi cleared away.")
+  expect enter(edit game, "ask taxi").contains("We've done the taxi")
+  _ = enter(edit game, "ask lasagna")
+  expect status_of(game, :taxi) == :resolved(:cleared)
+    and status_of(game, :lasagna) == :resolved(:thanked)
+  expect status_of(game, :umbrella) == :spoken(:spoon) and game.phase == :evening
+}
+
+test "he answers for the choice that you really made" {
+  number = each(1, 2)
+  taxi = scene_of(:taxi)
+  menu = prompt_of(Game.new(6))
+  chosen = if menu.contains("{number}  {taxi.polite.deed}") { taxi.polite } else { taxi.familiar }
+
+  var game = evening_of(5, picks: [number])
+  was_slight = ledge_of(game).incidents[0].feeling == :slight
+  expect enter(edit game, "ask taxi")
+    .contains(text_of([:prose(if was_slight { chosen.hurt } else { chosen.glad })]))
+}
+
+test "a flood of gratitude names each kindness that it brings down" {
+  var game = evening_of(5, picks: only_kindnesses)
+  flood = enter(edit game, "ask taxi")
+  expect flood.contains("And the bicycle!") and flood.contains("Oh, and the spoon!")
+}
+
+test "an apology clears what it names, and not the rest of the outburst" {
+  var game = evening_of(5, picks: mostly_slights)
+  reply = enter(edit game, "sorry about the taxi, the bicycle and the spoon")
+  expect reply.contains("The taxi. Yes.") and reply.contains("The bicycle? I hadn't")
+  expect reply.contains("It isn't about the spoon.")
+  expect ledge_of(game).incidents.map(incident => incident.status)
+    == [:resolved(:cleared), :spoken(:spoon), :spoken(:spoon), :resolved(:caught), :waiting(0)]
+}
+
+test "a misstep ends the evening, and you can try again tomorrow" {
+  var game = evening_of(5, picks: mostly_slights)
+  expect enter(edit game, each("ask bicycle", "sorry lasagna")).contains("gone to bed")
+  expect free_answer(game, each("ask taxi", "sorry taxi")).starts_with("He snores")
+
+  _ = enter(edit game, "")
+  expect free_answer(game, "ask taxi").starts_with("You can talk this evening.")
+  _ = enter(edit game, "1")
+  expect enter(edit game, "ask taxi").contains("cleared away")
+}
+
+test "a vague line, or one about the future, costs nothing and clears nothing" {
+  game = evening_of(5, picks: mostly_slights)
+  expect refuses(game, each("sorry for everything", "sorry fern"), "Sorry for what, exactly?")
+  expect refuses(game, each("ask", "ask fern"), "About what?")
+  expect refuses(game, "ask taxi umbrella", "One thing at a time")
+}
+
+test "it isn't about the spoon, until the next day" {
+  var game = evening_of(5, picks: mostly_slights)
+  expect refuses(game, each("ask spoon", "sorry spoon"), "It isn't about the spoon.")
+
+  for line in ["", "1", "sorry spoon"] { _ = enter(edit game, line) }
+  expect status_of(game, :spoon) == :resolved(:caught)
+}
+
+test "an apology that takes back a kindness still leaves the evening's trifle alone" {
+  var game = evening_of(5)
+  reply = enter(edit game, "sorry spoon and taxi")
+  expect reply.starts_with("\"You're sorry about the taxi? Oh.") and reply.ends_with("""
+    wherever he'd been keeping it.
+    Martin stares at you. "It isn't about the spoon."
+    [Martin has gone to bed early. Press Enter to sleep.]
+    """)
+
+  rows = free_answer(game, "diary")
+  expect rows.contains("taxi         (taken back)") and rows.contains("spoon        You use it.")
 }
