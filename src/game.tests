@@ -1,6 +1,10 @@
+// The helpers that play the game, and then the tests of the turn of the day. A rule about anything
+// else is tested beside its own module, or in checks.tests, with these same helpers.
 import ./command
 import ./ledge { Feeling, Outcome, Status }
 import ./page
+
+// Playing a line.
 
 pub fn text_of(paragraphs: [Paragraph]) -> Text {
   paragraphs
@@ -18,17 +22,23 @@ pub fn cause(edit game: Game, feeling: Feeling) -> Text {
   enter(edit game, if is_first { "1" } else { "2" })
 }
 
-pub fn skip_to(edit game: Game, day: Int) {
-  while game.day + 1 < day {
-    for line in ["sleep", "1"] { _ = enter(edit game, line) }
-  }
+// Expects the line to change nothing, and returns its answer.
+pub fn free_answer(game: Game, line: Str) -> Text {
+  var after = copy game
+  answer = enter(edit after, line)
+  expect after == game
+  answer
 }
 
-// Returns the ending.
-pub fn finish(edit game: Game) -> Text {
-  skip_to(edit game, 28)
-  enter(edit game, "sleep")
+pub fn refuses(game: Game, line: Str, reason: Str) -> Bool {
+  free_answer(game, line).contains(reason)
 }
+
+pub fn tells_news(edit game: Game, line: Str) -> Bool {
+  enter(edit game, line).contains(text_of([news.told(game.deal)])) and game.phase == :evening
+}
+
+// Reaching a day. These count days from 1, as the player does.
 
 // The only subjects that the news can concern with seed 6.
 pub const possible_news: List<Subject> = [:ambitions, :company, :chores]
@@ -49,15 +59,21 @@ pub fn evening_of(day: Int, news: Subject = :chores, picks: [Int] = []) -> Game 
   game
 }
 
+// With these picks, the lasagna is the only kindness of the first five days.
+pub const mostly_slights: List<Int> = [2, 2, 2, 2, 1]
+pub const only_kindnesses: List<Int> = [1, 2, 1, 1, 2]
+
 pub fn morning_of(day: Int) -> Game {
   var game = evening_of(day - 1)
   _ = enter(edit game, "sleep")
   game
 }
 
-// With these picks, the lasagna is the only kindness of the first five days.
-pub const mostly_slights: List<Int> = [2, 2, 2, 2, 1]
-pub const only_kindnesses: List<Int> = [1, 2, 1, 1, 2]
+pub fn skip_to(edit game: Game, day: Int) {
+  while game.day + 1 < day {
+    for line in ["sleep", "1"] { _ = enter(edit game, line) }
+  }
+}
 
 // Says one line each evening from day 15, and goes on to the evening after the last.
 pub fn after_guessing(lines: [Str]) -> Game {
@@ -70,47 +86,10 @@ pub fn after_guessing(lines: [Str]) -> Game {
   game
 }
 
-pub fn ledge_of(game: Game) -> read Ledge { game.ledge }
-
-pub fn deal_of(game: Game) -> read Deal { game.deal }
-
-pub fn trifles_of(game: Game) -> [Thing] { game.outburst_trifles }
-
-pub fn todays_thing(game: Game) -> Thing { game.today().thing }
-
-pub fn prompt_of(game: Game) -> Text { text_of([game.prompt()]) }
-
-pub fn status_of(game: Game, thing: Thing) -> Status? {
-  game.ledge.incidents.first_where(incident => incident.thing == thing)?.status
-}
-
-pub fn resolved(game: Game) -> List<(Thing, Outcome)> {
-  game.ledge.incidents.filter_map(past => if past.status is :resolved(outcome) {
-    (past.thing, outcome)
-  } else {
-    none
-  })
-}
-
-// Expects the line to change nothing, and returns its answer.
-pub fn free_answer(game: Game, line: Str) -> Text {
-  var after = copy game
-  answer = enter(edit after, line)
-  expect after == game
-  answer
-}
-
-pub fn refuses(game: Game, line: Str, reason: Str) -> Bool {
-  free_answer(game, line).contains(reason)
-}
-
-// What "diary" and those words show, without the prompt.
-pub fn diary_of(game: Game, words: Str = "") -> Text {
-  free_answer(game, "diary {words}").trim_suffix("\n{prompt_of(game)}")
-}
-
-pub fn tells_news(edit game: Game, line: Str) -> Bool {
-  enter(edit game, line).contains(text_of([news.told(game.deal)])) and game.phase == :evening
+// Returns the ending.
+pub fn finish(edit game: Game) -> Text {
+  skip_to(edit game, 28)
+  enter(edit game, "sleep")
 }
 
 // Plays out the month, and compares its score with that of one with no talk.
@@ -125,17 +104,52 @@ pub fn ends_warmer_by(edit game: Game, extra: Int) -> Bool {
   finish(edit game).contains("Warmth: {silent + extra}. ")
 }
 
+// Looking at a game.
+
+pub fn ledge_of(game: Game) -> read Ledge { game.ledge }
+
+pub fn deal_of(game: Game) -> read Deal { game.deal }
+
+pub fn trifles_of(game: Game) -> [Thing] { game.outburst_trifles }
+
+pub fn todays_thing(game: Game) -> Thing { game.today().thing }
+
+pub fn status_of(game: Game, thing: Thing) -> Status? {
+  game.ledge.incidents.first_where(incident => incident.thing == thing)?.status
+}
+
+pub fn resolved(game: Game) -> List<(Thing, Outcome)> {
+  game.ledge.incidents.filter_map(past => if past.status is :resolved(outcome) {
+    (past.thing, outcome)
+  } else {
+    none
+  })
+}
+
+pub fn prompt_of(game: Game) -> Text { text_of([game.prompt()]) }
+
+// What "diary" and those words show, without the prompt.
+pub fn diary_of(game: Game, words: Str = "") -> Text {
+  free_answer(game, "diary {words}").trim_suffix("\n{prompt_of(game)}")
+}
+
+// Answers to expect.
+
 pub fn checking(words: Str) -> Text { "\"You're {words}?\"\n[yes or no]" }
 
 pub fn unknown_answer(game: Game) -> Text {
   "That isn't something you can do here. You can type:\n" + text_of([commands, game.prompt()])
 }
 
+// Drawing a month of play.
+
 pub type Verb = ask | sorry | diary | think
 
 // What's said names recent days, since a thing picked at random has seldom happened.
 pub type DaysAgo = Int where 0 <= it <= 9
 pub data Turn { is_first: Bool, remarks: [(Verb, DaysAgo); 2] }
+
+// The day's choice.
 
 // Most tests start from this evening.
 test "on day 5 the spoon brings down the taxi, the lasagna and the umbrella, whatever you pick" {
@@ -163,33 +177,9 @@ test "a day can't be skipped, and a mistyped line changes nothing" {
   expect reply.ends_with(prompt_of(game))
 }
 
-test "the help mentions his check" {
-  var game = Game.new(6)
-  expect enter(edit game, "help").contains("yes or no        answer Martin, who checks")
-}
-
-test "the help mentions guessing and the diary's subjects" {
-  var game = Game.new(6)
-  help = enter(edit game, "help")
-  expect help.contains("guess money ") and help.contains("diary money ")
-  expect Subject.all.all(subject => help.contains(subject.name))
-}
-
-test "the help lists \"wishes\"" {
-  var game = Game.new(6)
-  expect enter(edit game, "help").contains("\nwishes ")
-}
-
 test "a day's choice is only made once" {
   game = evening_of(1)
   expect free_answer(game, each("1", "2")).starts_with("What's done is done.")
-}
-
-test "a game that's over stays over" {
-  var game = Game.new(6)
-  _ = enter(edit game, "quit")
-  expect game.phase == :over
-  _ = free_answer(game, each("sleep", "1", "ask taxi", "sorry taxi"))
 }
 
 test "one of the two choices is a slight, and you can't tell which from his reply" (seed: Int) {
@@ -257,6 +247,23 @@ test "any month ends, with each hint printed and every line fitting a terminal" 
   expect page.lines(transcript).all(line => line.size < 80)
 }
 
+// Sleeping and leaving.
+
+test "with no question mark, sleeping and leaving need no confirming" {
+  var sleeper = evening_of(5), leaver = evening_of(5)
+  expect enter(edit sleeper, each("Next!", "bed", "goodnight", "go to bed."))
+    .starts_with("--- Day 6 ")
+  expect enter(edit leaver, each("QUIT!", "exit")).starts_with("You slip out")
+    and leaver.phase == :over
+}
+
+test "a game that's over stays over" {
+  var game = Game.new(6)
+  _ = enter(edit game, "quit")
+  expect game.phase == :over
+  _ = free_answer(game, each("sleep", "1", "ask taxi", "sorry taxi"))
+}
+
 test "wondering aloud on the last evening loses neither the last talk nor the ending" {
   var game = evening_of(28)
   line = each("quit?", "next?", "exit?", "quit?!", "?quit", "sleep?", "go to bed?")
@@ -279,12 +286,11 @@ test "wondering aloud at night leaves him in bed" {
   expect enter(edit game, "").starts_with("--- Day 2 ")
 }
 
-test "with no question mark, sleeping and leaving need no confirming" {
-  var sleeper = evening_of(5), leaver = evening_of(5)
-  expect enter(edit sleeper, each("Next!", "bed", "goodnight", "go to bed."))
-    .starts_with("--- Day 6 ")
-  expect enter(edit leaver, each("QUIT!", "exit")).starts_with("You slip out")
-    and leaver.phase == :over
+test "a question mark doesn't get in the way of looking back or asking" {
+  var game = evening_of(5), unmarked = evening_of(5)
+  line = each("help", "think", "wishes", "diary", "ask lasagna")
+  expect enter(edit game, "{line}?") == enter(edit unmarked, line)
+  expect game == unmarked
 }
 
 test "a mark such as \"…\" spoils a command's word, but only ends a word in talk" {
@@ -296,9 +302,21 @@ test "a mark such as \"…\" spoils a command's word, but only ends a word in ta
   expect enter(edit game, "sleep...").starts_with("--- Day 6 ")
 }
 
-test "a question mark doesn't get in the way of looking back or asking" {
-  var game = evening_of(5), unmarked = evening_of(5)
-  line = each("help", "think", "wishes", "diary", "ask lasagna")
-  expect enter(edit game, "{line}?") == enter(edit unmarked, line)
-  expect game == unmarked
+// The help.
+
+test "the help mentions his check" {
+  var game = Game.new(6)
+  expect enter(edit game, "help").contains("yes or no        answer Martin, who checks")
+}
+
+test "the help mentions guessing and the diary's subjects" {
+  var game = Game.new(6)
+  help = enter(edit game, "help")
+  expect help.contains("guess money ") and help.contains("diary money ")
+  expect Subject.all.all(subject => help.contains(subject.name))
+}
+
+test "the help lists \"wishes\"" {
+  var game = Game.new(6)
+  expect enter(edit game, "help").contains("\nwishes ")
 }
