@@ -4,6 +4,7 @@ import ./deal { Day, Deal, day_count, news_day }
 import ./diary
 import ./ending
 import ./guesses { Guesses }
+import ./help
 import ./ledge {
   Incident, Ledge, fell, only_moves_on, was_apologized_for, were_asked_about, were_pushed,
 }
@@ -50,36 +51,11 @@ pub type Game {
     @deal == old @deal and only_moves_on(old @ledge.incidents, @ledge.incidents)
   }
 
-const introduction = """
-  It's February, and the lease is up in {day_count} days. Your roommate, Martin, says that
-  everything is fine. In fact he has firm private wishes about his belongings, money, his ambitions,
-  company and chores, and he remembers all that you do. When it finally comes out, listen for what
-  it's really about, and ask him about that.
-  """
-
-const commands = Paragraph.rows([
-  "1 or 2           make the day's choice",
-  "ask fern         ask about an earlier incident, by its name",
-  "sorry fern, rug  apologize for the incidents that you name",
-  "guess money      from day 15, guess which subject his news is about",
-  "yes or no        answer Martin, who checks if you word those loosely",
-  "diary            list what you did, or reread a day: diary fern",
-  "diary money      list just the days about one subject:",
-  "                 {news.subjects}",
-  "think            go over what he said that's still unexplained",
-  "wishes           list what he wants, as far as you last knew",
-  "sleep            end the day (an empty line will do)",
-  "help, quit",
-])
-
 const yes_or_no = Paragraph.prose("[yes or no]")
 
 pub fn Game.new(seed: Int) -> Game { Game { deal: Deal.new(seed), ledge: Ledge.new() } }
 
-pub fn Game.opening(self) -> List<Paragraph> {
-  said: List<Paragraph> = [:prose("IT ISN'T ABOUT THE SPOON"), :prose(introduction), commands]
-  said + @scene()
-}
+pub fn Game.opening(self) -> List<Paragraph> { help.opening + @scene() }
 
 pub fn Game.respond_to_line(edit self, line: Str) -> List<Paragraph> {
   // A line with a question mark never ends the day or the game.
@@ -274,8 +250,8 @@ pub fn Game.respond(edit self, command: Command) -> List<Paragraph> {
     :think => diary.loose_ends(@ledge) + [@prompt()]
     :wishes => [wishes.listing(@ledge, @deal, @guesses), @prompt()]
     :blank | :sleep => @sleep()
-    :help => [commands, @prompt()]
-    :unknown => [:prose("That isn't something you can do here. You can type:"), commands, @prompt()]
+    :help => [help.commands, @prompt()]
+    :unknown => help.for_unknown_line + [@prompt()]
     :quit => {
       @phase = :over
       [:prose("You slip out for some air. \"That's fine!\" Martin calls after you.")]

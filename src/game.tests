@@ -138,7 +138,7 @@ pub fn diary_of(game: Game, words: Str = "") -> Text {
 pub fn checking(words: Str) -> Text { "\"You're {words}?\"\n[yes or no]" }
 
 pub fn unknown_answer(game: Game) -> Text {
-  "That isn't something you can do here. You can type:\n" + text_of([commands, game.prompt()])
+  "That isn't something you can do here. You can type:\n" + text_of([help.commands, game.prompt()])
 }
 
 // Drawing a month of play.
@@ -300,23 +300,4 @@ test "a mark such as \"…\" spoils a command's word, but only ends a word in ta
   expect enter(edit game, "ask—taxi") == checking("asking about the taxi")
   game = evening_of(5)
   expect enter(edit game, "sleep...").starts_with("--- Day 6 ")
-}
-
-// The help.
-
-test "the help mentions his check" {
-  var game = Game.new(6)
-  expect enter(edit game, "help").contains("yes or no        answer Martin, who checks")
-}
-
-test "the help mentions guessing and the diary's subjects" {
-  var game = Game.new(6)
-  help = enter(edit game, "help")
-  expect help.contains("guess money ") and help.contains("diary money ")
-  expect Subject.all.all(subject => help.contains(subject.name))
-}
-
-test "the help lists \"wishes\"" {
-  var game = Game.new(6)
-  expect enter(edit game, "help").contains("\nwishes ")
 }
