@@ -4,7 +4,7 @@ import ./ledge { Incident, Ledge, Outcome }
 import ./page { Paragraph }
 import ./scenes/catalog { scene_of }
 import ./speech
-import ./things { Subject }
+import ./things { Subject, Thing }
 
 table label(outcome: Outcome) -> Str {
   :cleared    => "cleared"
@@ -18,8 +18,26 @@ fn deed(deal: Deal, incident: Incident) -> Text {
   scene.choice(deal.manner_behind(incident.thing, incident.feeling)).deed
 }
 
+// The entries for the names that have happened, or else the subjects' lists, or else every day.
+pub fn look_up(
+  named: [Thing],
+  subjects: [Subject],
+  ledge: Ledge,
+  deal: Deal,
+  has_news_come: Bool,
+) -> List<Paragraph> {
+  var entries = List<Paragraph>()
+  for at, incident in ledge.incidents {
+    if named.has(incident.thing) { entries.push(entry(deal, incident, at + 1)) }
+  }
+
+  if not entries.is_empty() { return entries }
+  if subjects.is_empty() { return [index(ledge, deal)] }
+  subjects.flat_map(subject => about(subject, ledge, deal, has_news_come))
+}
+
 // One line for each day: what you did, or else how it ended.
-pub fn index(ledge: Ledge, deal: Deal) -> Paragraph {
+fn index(ledge: Ledge, deal: Deal) -> Paragraph {
   if ledge.incidents.is_empty() {
     return :prose("Nothing has happened yet. Everything is fine.")
   }
@@ -40,7 +58,7 @@ pub fn index(ledge: Ledge, deal: Deal) -> Paragraph {
 }
 
 // One subject's days, to compare before and after the news.
-pub fn about(subject: Subject, ledge: Ledge, deal: Deal, has_news_come: Bool) -> List<Paragraph> {
+fn about(subject: Subject, ledge: Ledge, deal: Deal, has_news_come: Bool) -> List<Paragraph> {
   var before = List<Text>(), after = List<Text>()
   for at, incident in ledge.incidents {
     if incident.thing.subject != subject { continue }
@@ -63,7 +81,7 @@ fn full_row(deal: Deal, incident: Incident, day: Int) -> Text {
   if incident.status is :resolved(outcome) { "{row} ({label(outcome)})" } else { row }
 }
 
-pub fn entry(deal: Deal, incident: Incident, day: Int) -> Paragraph {
+fn entry(deal: Deal, incident: Incident, day: Int) -> Paragraph {
   :prose("Day {day}. {scene_of(incident.thing).setup} {deed(deal, incident)}")
 }
 

@@ -3,7 +3,6 @@ import ./game {
   prompt_of, todays_thing, with_news,
 }
 import ./page
-import ./things { Thing }
 
 test "the diary shows what you did, and not how he took it or whether it fell" {
   var game = evening_of(5, picks: mostly_slights)

@@ -246,7 +246,8 @@ pub fn Game.respond(edit self, command: Command) -> List<Paragraph> {
     :yes if said_back is some(intent) => @hear(intent)
     :no | :blank if said_back is not none => [:prose("\"My mistake,\" says Martin."), @prompt()]
     :yes | :no => [:prose("Martin isn't waiting for an answer."), @prompt()]
-    :diary(named, subjects) => @read_diary(named, subjects) + [@prompt()]
+    :diary(named, subjects) =>
+      diary.look_up(named, subjects, @ledge, @deal, @has_news_come()) + [@prompt()]
     :think => diary.loose_ends(@ledge) + [@prompt()]
     :wishes => [wishes.listing(@ledge, @deal, @guesses), @prompt()]
     :blank | :sleep => @sleep()
@@ -420,17 +421,6 @@ fn Game.hear(edit self, intent: Intent) -> List<Paragraph> {
 
   if reply.is_misstep { @phase = :night }
   reply.said + [@prompt()]
-}
-
-fn Game.read_diary(self, named: [Thing], subjects: [Subject] = []) -> List<Paragraph> {
-  var entries = List<Paragraph>()
-  for at, incident in @ledge.incidents {
-    if named.has(incident.thing) { entries.push(diary.entry(@deal, incident, at + 1)) }
-  }
-
-  if not entries.is_empty() { return entries }
-  if subjects.is_empty() { return [diary.index(@ledge, @deal)] }
-  subjects.flat_map(subject => diary.about(subject, @ledge, @deal, @has_news_come()))
 }
 
 fn Game.sleep(edit self) -> List<Paragraph> {
