@@ -5,6 +5,7 @@ import ./ledge { Incident, Ledge, edge }
 import ./news
 import ./page { Paragraph }
 import ./things { Subject }
+import ./wishes
 
 pub type Ending = strangers | tenants | friends | family
 
@@ -37,8 +38,8 @@ fn story(ending: Ending) -> Text {
 }
 
 fn wish_row(deal: Deal, subject: Subject) -> Text {
-  before = news.wish(subject, deal.wanted(subject, is_after_news: false))
-  after = news.wish(subject, deal.wanted(subject, is_after_news: true))
+  before = wishes.wording(subject, deal.wanted(subject, is_after_news: false))
+  after = wishes.wording(subject, deal.wanted(subject, is_after_news: true))
   if before == after { "* {before}" } else { "* {before}, but after the call, {after}" }
 }
 

@@ -20,19 +20,6 @@ pub const notice: List<Paragraph> = [
     """),
 ]
 
-pub table wish(subject: Subject, manner: Manner) -> Str {
-  :belongings | :familiar => "treat his things as yours"
-  :belongings | :polite   => "leave his things alone"
-  :money      | :familiar => "stop counting"
-  :money      | :polite   => "settle up to the cent"
-  :ambitions  | :familiar => "tell him the truth"
-  :ambitions  | :polite   => "cheer him on"
-  :company    | :familiar => "come in without being asked"
-  :company    | :polite   => "let him be alone sometimes"
-  :chores     | :familiar => "pitch in"
-  :chores     | :polite   => "trust him with his own jobs"
-}
-
 fn story(subject: Subject, now_wanted: Manner) -> Text {
   match (subject, now_wanted) {
     (:belongings, :familiar) => """

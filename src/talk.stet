@@ -8,6 +8,7 @@ import ./page { Paragraph }
 import ./scenes/catalog { scene_of }
 import ./speech { in_turn }
 import ./things { Subject, Thing }
+import ./wishes
 
 // After a misstep, he won't talk any more that evening.
 pub data Reply { said: List<Paragraph>, is_misstep: Bool = false }
@@ -131,7 +132,7 @@ pub fn apologize(edit ledge: Ledge, deal: Deal, named: [Thing]) -> Reply {
 pub fn guess(edit guesses: Guesses, deal: Deal, subject: Subject) -> Reply {
   guesses.make(subject, deal.news)
   if guesses.is_right {
-    wish = news.wish(subject, deal.wanted(subject, is_after_news: true))
+    wish = wishes.wording(subject, deal.wanted(subject, is_after_news: true))
     return Reply {
       said: [
         :prose("Martin sits down. \"How did you know?\""),

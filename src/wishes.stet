@@ -60,7 +60,7 @@ pub proof fn is_safe_to_follow(ledge: Ledge, deal: Deal, guesses: Guesses) {
 }
 
 fn row(subject: Subject, wanted: Manner?) -> Text {
-  wish = if wanted is some(manner) { news.wish(subject, manner) } else { "(no idea yet)" }
+  wish = if wanted is some(manner) { wording(subject, manner) } else { "(no idea yet)" }
   "{subject.name.pad_end(11)} {wish}"
 }
 
@@ -70,4 +70,17 @@ pub fn listing(ledge: Ledge, deal: Deal, guesses: Guesses) -> Paragraph {
   }
 
   :rows(Subject.all.map(subject => row(subject, learned(subject, ledge, deal, guesses))))
+}
+
+pub table wording(subject: Subject, manner: Manner) -> Str {
+  :belongings | :familiar => "treat his things as yours"
+  :belongings | :polite   => "leave his things alone"
+  :money      | :familiar => "stop counting"
+  :money      | :polite   => "settle up to the cent"
+  :ambitions  | :familiar => "tell him the truth"
+  :ambitions  | :polite   => "cheer him on"
+  :company    | :familiar => "come in without being asked"
+  :company    | :polite   => "let him be alone sometimes"
+  :chores     | :familiar => "pitch in"
+  :chores     | :polite   => "trust him with his own jobs"
 }

@@ -115,7 +115,7 @@ fn reason_back(game: Game, subject: Subject, picks: [Bool]) -> Str? {
   for at, past in reverse ledge_of(game).incidents {
     if past.thing.subject == subject and past.status is :resolved(outcome) {
       wanted_first = picks[at] == (outcome is :thanked | :taken_back)
-      return news.wish(subject, deal_of(game).days[at].menu[if wanted_first { 0 } else { 1 }])
+      return wording(subject, deal_of(game).days[at].menu[if wanted_first { 0 } else { 1 }])
     }
   }
 
