@@ -1,14 +1,11 @@
 // All that's left to chance: the order of the days, and what this Martin privately wants.
 import random
+import ./calendar { day_count, days_before_news, is_after_news }
 import ./ledge { Feeling, Ledge }
 import ./scenes/scene { Manner }
 import ./things { Subject, Thing }
 
-pub const day_count = 28
 const opening_days = 6
-
-// The news comes just before this day, counting from 1.
-pub const news_day = 15
 
 pub data Day { thing: Thing, menu: [Manner; 2] }
 
@@ -52,7 +49,7 @@ pub fn Deal.new(seed: Int) -> Deal {
   familiar_subjects = rng.sample(Subject.all, familiar_count)
 
   // This is drawn last, so that a seed deals the month that it did before there was any news.
-  news = pick_news(edit rng, days[news_day - 1..])
+  news = pick_news(edit rng, days[days_before_news..])
   Deal { days, familiar_subjects, news }
 }
 
@@ -102,8 +99,8 @@ pub fn Deal.feeling_about(self, thing: Thing, manner: Manner) -> Feeling {
     }
   }
 
-  is_after_news = @days.find_where(day => day.thing == thing) is some(at) and at + 1 >= news_day
-  if manner == @wanted(thing.subject, is_after_news) { :kindness } else { :slight }
+  is_late = @days.find_where(day => day.thing == thing) is some(at) and is_after_news(at)
+  if manner == @wanted(thing.subject, is_late) { :kindness } else { :slight }
 }
 
 // Returns what the player must have chosen, for Martin to feel that way.

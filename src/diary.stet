@@ -1,5 +1,6 @@
 // What the player has seen and heard, to look back on. It gives away nothing else.
-import ./deal { Deal, news_day }
+import ./calendar { day_number, is_after_news }
+import ./deal { Deal }
 import ./ledge { Incident, Ledge, Outcome }
 import ./page { Paragraph }
 import ./scenes/catalog { scene_of }
@@ -27,8 +28,8 @@ pub fn look_up(
   has_news_come: Bool,
 ) -> List<Paragraph> {
   var entries = List<Paragraph>()
-  for at, incident in ledge.incidents {
-    if named.has(incident.thing) { entries.push(entry(deal, incident, at + 1)) }
+  for day, incident in ledge.incidents {
+    if named.has(incident.thing) { entries.push(entry(deal, incident, day)) }
   }
 
   if not entries.is_empty() { return entries }
@@ -43,15 +44,15 @@ fn index(ledge: Ledge, deal: Deal) -> Paragraph {
   }
 
   var rows = List<Text>()
-  for at, incident in ledge.incidents {
+  for day, incident in ledge.incidents {
     note = if incident.status is :resolved(outcome) {
       "({label(outcome)})"
     } else {
       deed(deal, incident)
     }
 
-    day = "{at + 1}"
-    rows.push("{day.pad_start(2)}  {incident.thing.name.pad_end(12)} {note}")
+    number = "{day_number(day)}"
+    rows.push("{number.pad_start(2)}  {incident.thing.name.pad_end(12)} {note}")
   }
 
   :rows(rows)
@@ -60,10 +61,10 @@ fn index(ledge: Ledge, deal: Deal) -> Paragraph {
 // One subject's days, to compare before and after the news.
 fn about(subject: Subject, ledge: Ledge, deal: Deal, has_news_come: Bool) -> List<Paragraph> {
   var before = List<Text>(), after = List<Text>()
-  for at, incident in ledge.incidents {
+  for day, incident in ledge.incidents {
     if incident.thing.subject != subject { continue }
-    edit rows = if at + 1 < news_day { before } else { after }
-    rows.push(full_row(deal, incident, at + 1))
+    edit rows = if is_after_news(day) { after } else { before }
+    rows.push(full_row(deal, incident, day))
   }
 
   if before.is_empty() and after.is_empty() {
@@ -76,13 +77,13 @@ fn about(subject: Subject, ledge: Ledge, deal: Deal, has_news_come: Bool) -> Lis
 
 // The names' column is narrower than the index's, so that the longest row still fits a terminal.
 fn full_row(deal: Deal, incident: Incident, day: Int) -> Text {
-  number = "{day}"
+  number = "{day_number(day)}"
   row = "{number.pad_start(2)}  {incident.thing.name.pad_end(9)} {deed(deal, incident)}"
   if incident.status is :resolved(outcome) { "{row} ({label(outcome)})" } else { row }
 }
 
 fn entry(deal: Deal, incident: Incident, day: Int) -> Paragraph {
-  :prose("Day {day}. {scene_of(incident.thing).setup} {deed(deal, incident)}")
+  :prose("Day {day_number(day)}. {scene_of(incident.thing).setup} {deed(deal, incident)}")
 }
 
 // The lines from his speeches that you haven't got to the bottom of.

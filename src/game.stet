@@ -1,6 +1,7 @@
 // The month, as a value that takes one command at a time and returns what to print.
+import ./calendar { Phase, day_count, day_number, days_before_news, is_after_news }
 import ./command { Command, Intent }
-import ./deal { Day, Deal, day_count, news_day }
+import ./deal { Day, Deal }
 import ./diary
 import ./ending
 import ./guesses { Guesses }
@@ -16,14 +17,11 @@ import ./talk { Reply, remark }
 import ./things { Subject, Thing }
 import ./wishes
 
-// Night comes early, when a misstep sends Martin to bed.
-pub type Phase = morning | evening | night | over
-
 pub type Game {
   deal: Deal,
   ledge: Ledge,
   guesses: Guesses = Guesses.new(),
-  day: Int = 0,
+  day: Int = 0,  // counts from 0
   outburst_trifles: List<Thing> = [],
   said_back: Intent? = none,  // what he has just asked you to confirm
   pub readonly phase: Phase = :morning,
@@ -262,7 +260,7 @@ pub fn Game.respond(edit self, command: Command) -> List<Paragraph> {
 
 fn Game.today(self) -> Day { @deal.days[@day] }
 
-fn Game.has_news_come(self) -> Bool { @day + 1 >= news_day }
+fn Game.has_news_come(self) -> Bool { is_after_news(@day) }
 
 fn Game.is_preoccupied(self) -> Bool { @has_news_come() and not @guesses.is_right }
 
@@ -270,8 +268,10 @@ fn Game.has_guess_left(self) -> Bool { @has_news_come() and @guesses.has_one_lef
 
 fn Game.scene(self) -> List<Paragraph> {
   thing = @today().thing
-  var said: List<Paragraph> = [:prose("--- Day {@day + 1} of {day_count}: the {thing.name} ---")]
-  if @day + 1 == news_day { said.extend(news.notice) }
+  var said: List<Paragraph> = [
+    :prose("--- Day {day_number(@day)} of {day_count}: the {thing.name} ---"),
+  ]
+  if @day == days_before_news { said.extend(news.notice) }
   said + [:prose(scene_of(thing).setup), @prompt()]
 }
 

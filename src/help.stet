@@ -1,5 +1,5 @@
 // What the game says about itself: the introduction, and the list of commands.
-import ./deal { day_count }
+import ./calendar { day_count }
 import ./news
 import ./page { Paragraph }
 

@@ -1,5 +1,6 @@
 // What the player has found out that Martin wants.
-import ./deal { Deal, news_day }
+import ./calendar { is_after_news }
+import ./deal { Deal }
 import ./guesses { Guesses }
 import ./ledge { Ledge }
 import ./news
@@ -29,10 +30,10 @@ fn learned(subject: Subject, ledge: Ledge, deal: Deal, guesses: Guesses) -> Mann
 
   if guesses.is_right and subject == deal.news { return deal.wanted(subject, is_after_news: true) }
 
-  at = try ledge.incidents.find_last_where(
+  day = try ledge.incidents.find_last_where(
     past => past.thing.subject == subject and past.status is :resolved(_)
   )
-  deal.wanted(subject, is_after_news: at + 1 >= news_day)
+  deal.wanted(subject, is_after_news(day))
 }
 
 // Without a right guess or a resolved deed from day 15 on, a row is the same whatever the news is.
