@@ -36,7 +36,7 @@ fn kindnesses(count: Int, is_thanked: Bool) -> Ledge {
   var ledge = Ledge.new()
   for thing in things { _ = ledge.add(thing, :kindness) }
   if not is_thanked { ledge.apologize(things) }
-  for thing in things { _ = ledge.ask(thing) }
+  for thing in things { _ = ledge.ask(thing, can_flood: true) }
   ledge
 }
 

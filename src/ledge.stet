@@ -189,7 +189,7 @@ pub spec fn were_asked_about(
 }
 
 // He only opens up about what has fallen.
-pub fn Ledge.ask(edit self, thing: Thing, can_flood: Bool = true) -> Answer {
+pub fn Ledge.ask(edit self, thing: Thing, can_flood: Bool) -> Answer {
   require @remembers(thing)
   claim were_asked_about(old @incidents, @incidents, thing, can_flood)
   claim @incidents.size == (old @incidents).size

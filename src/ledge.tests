@@ -46,20 +46,20 @@ fn Ledge.changes(self) -> List<(Thing, Status)> {
 
 test "asking clears a slight that fell, once" {
   var ledge = after_an_outburst()
-  expect ledge.ask(:umbrella) == :confession
-  expect ledge.ask(:umbrella) == :settled
+  expect ledge.ask(:umbrella, can_flood: true) == :confession
+  expect ledge.ask(:umbrella, can_flood: true) == :settled
   expect ledge.changes() == [(:umbrella, :resolved(:cleared))]
 }
 
 test "whatever is still waiting is fine" {
   var ledge = after_an_outburst()
-  expect ledge.ask(each(Thing.spoon, Thing.fern)) == :fine
+  expect ledge.ask(each(Thing.spoon, Thing.fern), can_flood: true) == :fine
   expect ledge.changes().is_empty()
 }
 
 test "gratitude sweeps along the waiting kindnesses on related subjects" {
   var ledge = after_an_outburst()
-  expect ledge.ask(:sweater) == :gratitude([:fern])
+  expect ledge.ask(:sweater, can_flood: true) == :gratitude([:fern])
   expect ledge.changes() == [(:sweater, :resolved(:thanked)), (:fern, :resolved(:thanked))]
 }
 

@@ -71,7 +71,7 @@ fn truth(deal: Deal, thing: Thing, feeling: Feeling) -> Text {
 
 fn already_settled(thing: Thing) -> Text { "\"We've done the {thing.name},\" says Martin." }
 
-pub fn ask(edit ledge: Ledge, deal: Deal, thing: Thing, can_flood: Bool = true) -> Reply {
+pub fn ask(edit ledge: Ledge, deal: Deal, thing: Thing, can_flood: Bool) -> Reply {
   // Counting what's resolved varies the wording from one answer to the next.
   turn = ledge.incidents.count(incident => incident.status is :resolved(_))
   match ledge.ask(thing, can_flood) {

@@ -46,7 +46,7 @@ test "a slight gets his hurt line for what you did, however it's cleared" {
       deal = wanting(wanted, thing)
 
       var ledge = ledge_with(thing, :slight, true)
-      asked = ask(edit ledge, deal, thing)
+      asked = ask(edit ledge, deal, thing, can_flood: true)
       expect asked.text().ends_with("That's the {thing.name} cleared away.")
 
       ledge = ledge_with(thing, :slight, true)
@@ -70,7 +70,8 @@ test "a kindness gets his glad line for what you did" {
       (Manner.familiar, written.familiar.glad),
     ] {
       var ledge = ledge_with(thing, :kindness, true)
-      expect ask(edit ledge, wanting(wanted, thing), thing).admissions(thing) == [glad]
+      expect ask(edit ledge, wanting(wanted, thing), thing, can_flood: true).admissions(thing)
+        == [glad]
     }
   }
 }
@@ -79,7 +80,7 @@ test "each kindness in a flood gets its own glad line" {
   var ledge = ledge_with(:spoon, :kindness, true)
   for thing in [Thing.taxi, :fern, :oboe] { _ = ledge.add(thing, :kindness) }
 
-  flood = ask(edit ledge, wanting(:familiar, :spoon), :spoon)
+  flood = ask(edit ledge, wanting(:familiar, :spoon), :spoon, can_flood: true)
   expect Thing.all.flat_map(thing => flood.admissions(thing))
     == [scene_of(:spoon).familiar.glad, scene_of(:taxi).polite.glad, scene_of(:fern).polite.glad]
 }
@@ -95,8 +96,8 @@ test "he takes a kindness back once, and admits nothing" {
 
 test "asking too soon doesn't give away how he took it" {
   var slighted = ledge_with(:fern, :slight, false), pleased = ledge_with(:fern, :kindness, false)
-  expect ask(edit slighted, wanting(:polite, :fern), :fern)
-    == ask(edit pleased, wanting(:familiar, :fern), :fern)
+  expect ask(edit slighted, wanting(:polite, :fern), :fern, can_flood: true)
+    == ask(edit pleased, wanting(:familiar, :fern), :fern, can_flood: true)
 }
 
 // The rest play an evening of the game.
