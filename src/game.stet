@@ -13,7 +13,7 @@ import ./news
 import ./page { Paragraph }
 import ./scenes/catalog { scene_of }
 import ./speech
-import ./talk { Reply, remark }
+import ./talk
 import ./things { Subject, Thing }
 import ./wishes
 
@@ -88,7 +88,7 @@ spec fn Game.is_misstep(self, intent: Intent) -> Bool {
 
   any past in @ledge.incidents {
     @will_discuss(past.thing) and match intent {
-      :ask(named, _) => @remembered(named) == [past.thing] and past.status is :waiting(_)
+      :ask(named, _) => @ledge.remembered(named) == [past.thing] and past.status is :waiting(_)
       :sorry(named) =>
         named.has(past.thing) and past.feeling == :kindness and past.status is not :resolved(_)
       :guess(_) => false
@@ -102,7 +102,7 @@ spec fn Game.is_worth_checking(self, heard: Intent) -> Bool {
   if heard is :guess(guessed) { return @will_hear_guess(guessed) }
   any past in @ledge.incidents {
     @will_discuss(past.thing) and past.status is not :resolved(_) and match heard {
-      :ask(named, _) => @remembered(named) == [past.thing]
+      :ask(named, _) => @ledge.remembered(named) == [past.thing]
       :sorry(named) => named.has(past.thing)
       :guess(_) => false
     }
@@ -165,7 +165,7 @@ pub fn Game.respond(edit self, command: Command) -> List<Paragraph> {
         and @ledge.incidents.last() == Incident { thing: today.thing, feeling }
     }
     some(:ask(named, _))
-      if (old self).remembered(named) is [thing] and (old self).will_discuss(thing) =>
+      if (old @ledge).remembered(named) is [thing] and (old self).will_discuss(thing) =>
         were_asked_about(
           before,
           @ledge.incidents,
@@ -233,17 +233,12 @@ pub fn Game.respond(edit self, command: Command) -> List<Paragraph> {
   said_back = @said_back.take()
   match command {
     :choose(number) => @choose(number)
-    :plain(:guess(named)) | :loose(:guess(named)) if @guess_refusal(named) is some(reason) => [
-      :prose(reason),
-      @prompt(),
-    ]
-    :plain(_) | :loose(_) if @phase == :morning => [:prose("You can talk this evening."), @prompt()]
-    :plain(_) | :loose(_) if @phase != :evening => [:prose("He snores, pointedly."), @prompt()]
-    :loose(intent) if @could_change_anything(intent) => @say_back(intent)
+    :plain(intent) | :loose(intent) if @refusal(intent) is some(why) => [:prose(why), @prompt()]
+    :loose(intent) if @could_change_anything(intent) => @start_check(intent)
     :plain(intent) | :loose(intent) => @hear(intent)
     :yes if said_back is some(intent) => @hear(intent)
-    :no | :blank if said_back is not none => [:prose("\"My mistake,\" says Martin."), @prompt()]
-    :yes | :no => [:prose("Martin isn't waiting for an answer."), @prompt()]
+    :no | :blank if said_back is not none => [talk.check_dropped, @prompt()]
+    :yes | :no => [talk.nothing_to_confirm, @prompt()]
     :diary(named, subjects) =>
       diary.look_up(named, subjects, @ledge, @deal, @has_news_come()) + [@prompt()]
     :think => diary.loose_ends(@ledge) + [@prompt()]
@@ -261,8 +256,6 @@ pub fn Game.respond(edit self, command: Command) -> List<Paragraph> {
 fn Game.today(self) -> Day { @deal.days[@day] }
 
 fn Game.has_news_come(self) -> Bool { is_after_news(@day) }
-
-fn Game.is_preoccupied(self) -> Bool { @has_news_come() and not @guesses.is_right }
 
 fn Game.has_guess_left(self) -> Bool { @has_news_come() and @guesses.has_one_left() }
 
@@ -308,32 +301,30 @@ fn Game.choose(edit self, number: Int) -> List<Paragraph> {
   said
 }
 
-fn Game.is_tonights_trifle(self, thing: Thing) -> Bool {
-  @outburst_trifles.has(thing) and thing == @today().thing
+// The thing that set off this evening's outburst, if there was one.
+fn Game.tonights_trifle(self) -> Thing? {
+  thing = @today().thing
+  if @outburst_trifles.has(thing) { thing } else { none }
 }
 
-fn not_about(trifle: Thing) -> Paragraph {
-  :prose("Martin stares at you. \"It isn't about the {trifle.name}.\"")
-}
+fn Game.refusal(self, intent: Intent) -> Text? {
+  claim (result is none)
+    == if intent is :guess(named) { @will_hear_guess(named) } else { @phase == :evening }
 
-// What hasn't happened yet is treated like any other unknown word, so it gives nothing away.
-fn Game.remembered(self, named: [Thing]) -> List<Thing> {
-  claim result == named.filter(thing => @ledge.incidents.any(past => past.thing == thing))
-
-  named.filter(thing => @ledge.remembers(thing))
+  talk.refusal(intent, @phase, @guesses, @has_news_come())
 }
 
 // This goes only by what the player can see, so that a check gives nothing away.
 fn Game.could_change_anything(self, intent: Intent) -> Bool {
   match intent {
-    :ask(named, _) => @remembered(named) is [thing] and @is_open(thing)
+    :ask(named, _) => @ledge.remembered(named) is [thing] and @is_open(thing)
     :sorry(named) => named.any(thing => @is_open(thing))
-    :guess(named) => @guess_refusal(named) is none
+    :guess(_) => @refusal(intent) is none
   }
 }
 
 fn Game.is_open(self, thing: Thing) -> Bool {
-  not @is_tonights_trifle(thing)
+  thing != @tonights_trifle()
     and @ledge.incidents.any(past => past.thing == thing and past.status is not :resolved(_))
 }
 
@@ -341,7 +332,7 @@ fn Game.in_diary_order(self, named: [Thing]) -> List<Thing> {
   @ledge.incidents.map(past => past.thing).filter(thing => named.has(thing))
 }
 
-fn Game.say_back(edit self, heard: Intent) -> List<Paragraph> {
+fn Game.start_check(edit self, heard: Intent) -> List<Paragraph> {
   require @phase == :evening
   proved require @could_change_anything(heard)
 
@@ -355,70 +346,18 @@ fn Game.say_back(edit self, heard: Intent) -> List<Paragraph> {
   [talk.say_back(intent), @prompt()]
 }
 
-fn Game.ask(edit self, named: [Thing], subjects: [Subject]) -> Reply {
-  match @remembered(named) {
-    [] if not subjects.is_empty() and @has_guess_left() =>
-      remark("\"What about it?\" says Martin. To guess his news, type \"guess\" and one subject.")
-    [] => remark("\"About what?\" says Martin. Your diary has the names to use.")
-    [thing] if @is_tonights_trifle(thing) => Reply { said: [not_about(thing)] }
-    [thing] => talk.ask(edit @ledge, @deal, thing, can_flood: not @is_preoccupied())
-    else => remark("\"One thing at a time,\" says Martin, of all people.")
-  }
-}
-
-fn Game.apologize(edit self, named: [Thing]) -> Reply {
-  claim if not named.any(thing => (old self).is_open(thing)) {
-    self == old self and not result.is_misstep
-  }
-
-  if @remembered(named).is_empty() {
-    return remark("\"Sorry for what, exactly?\" Martin waits. Nothing has been cleared.")
-  }
-
-  var reply =
-    talk.apologize(edit @ledge, @deal, named.filter(thing => not @is_tonights_trifle(thing)))
-  if named.any(thing => @is_tonights_trifle(thing)) { reply.said.push(not_about(@today().thing)) }
-  reply
-}
-
-// Says why a guess wouldn't count. It mustn't look at the news, since being refused is free.
-fn Game.guess_refusal(self, named: [Subject]) -> Text? {
-  claim (result is none) == @will_hear_guess(named)
-
-  if not @has_news_come() { return "There's nothing to guess yet." }
-  if @guesses.is_right { return "You've already guessed his news." }
-  if not @guesses.has_one_left() {
-    return "You've had your two guesses. He won't discuss it again."
-  }
-
-  if @phase == :morning {
-    return "You can talk this evening, and make your guess then."
-  }
-
-  if @phase != :evening {
-    return "He snores, pointedly. You can only guess while he's up."
-  }
-
-  match named {
-    [] => "A guess needs a subject: {news.subjects}."
-    [subject] if @guesses.denied.has(subject) =>
-      "\"I've already told you that it isn't about {subject.name},\" says Martin."
-    [_] => none
-    else => "\"One subject at a time,\" says Martin."
-  }
-}
-
 fn Game.hear(edit self, intent: Intent) -> List<Paragraph> {
   require @phase == :evening and @said_back is none
   proved require if intent is :guess(named) { @will_hear_guess(named) }
   claim if not (old self).could_change_anything(intent) { self == old self }
 
-  reply = match intent {
-    :ask(named, subjects) => @ask(named, subjects)
-    :sorry(named) => @apologize(named)
-    :guess(named) => talk.guess(edit @guesses, @deal, named[0])
+  evening = talk.Evening {
+    trifle: @tonights_trifle(),
+    can_flood: not @has_news_come() or @guesses.is_right,
+    has_guess_left: @has_guess_left(),
   }
 
+  reply = talk.answer(edit @ledge, edit @guesses, @deal, intent, evening)
   if reply.is_misstep { @phase = :night }
   reply.said + [@prompt()]
 }

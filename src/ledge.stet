@@ -59,6 +59,13 @@ pub fn Ledge.remembers(self, thing: Thing) -> Bool {
   @incidents.any(incident => incident.thing == thing)
 }
 
+// What hasn't happened yet is treated like any other unknown word, so it gives nothing away.
+pub fn Ledge.remembered(self, named: [Thing]) -> List<Thing> {
+  claim result == named.filter(thing => @incidents.any(past => past.thing == thing))
+
+  named.filter(thing => @remembers(thing))
+}
+
 table worth(status: Status, feeling: Feeling) -> Int {
   :resolved(:thanked)    | _         => 2
   :resolved(:caught)     | _         => 1

@@ -46,15 +46,15 @@ test "a slight gets his hurt line for what you did, however it's cleared" {
       deal = wanting(wanted, thing)
 
       var ledge = ledge_with(thing, :slight, true)
-      asked = ask(edit ledge, deal, thing, can_flood: true)
+      asked = ask_about(edit ledge, deal, thing, can_flood: true)
       expect asked.text().ends_with("That's the {thing.name} cleared away.")
 
       ledge = ledge_with(thing, :slight, true)
-      cleared = apologize(edit ledge, deal, [thing])
+      cleared = apologize(edit ledge, deal, [thing], trifle: none)
       expect cleared.text().starts_with("\"The {thing.name}. Yes.")
 
       ledge = ledge_with(thing, :slight, false)
-      caught = apologize(edit ledge, deal, [thing])
+      caught = apologize(edit ledge, deal, [thing], trifle: none)
       expect caught.text().starts_with("\"The {thing.name}? I hadn't even said anything.")
 
       for reply in [asked, cleared, caught] { expect reply.admissions(thing) == [hurt] }
@@ -70,7 +70,7 @@ test "a kindness gets his glad line for what you did" {
       (Manner.familiar, written.familiar.glad),
     ] {
       var ledge = ledge_with(thing, :kindness, true)
-      expect ask(edit ledge, wanting(wanted, thing), thing, can_flood: true).admissions(thing)
+      expect ask_about(edit ledge, wanting(wanted, thing), thing, can_flood: true).admissions(thing)
         == [glad]
     }
   }
@@ -80,7 +80,7 @@ test "each kindness in a flood gets its own glad line" {
   var ledge = ledge_with(:spoon, :kindness, true)
   for thing in [Thing.taxi, :fern, :oboe] { _ = ledge.add(thing, :kindness) }
 
-  flood = ask(edit ledge, wanting(:familiar, :spoon), :spoon, can_flood: true)
+  flood = ask_about(edit ledge, wanting(:familiar, :spoon), :spoon, can_flood: true)
   expect Thing.all.flat_map(thing => flood.admissions(thing))
     == [scene_of(:spoon).familiar.glad, scene_of(:taxi).polite.glad, scene_of(:fern).polite.glad]
 }
@@ -88,16 +88,17 @@ test "each kindness in a flood gets its own glad line" {
 test "he takes a kindness back once, and admits nothing" {
   deal = wanting(:polite, :fern)
   var ledge = ledge_with(:fern, :kindness, each(true, false))
-  reply = apologize(edit ledge, deal, [:fern])
+  reply = apologize(edit ledge, deal, [:fern], trifle: none)
   expect reply.text().starts_with("\"You're sorry about the fern? Oh.")
   expect reply.admissions(:fern).is_empty()
-  expect apologize(edit ledge, deal, [:fern]) == remark("\"We've done the fern,\" says Martin.")
+  expect apologize(edit ledge, deal, [:fern], trifle: none)
+    == remark("\"We've done the fern,\" says Martin.")
 }
 
 test "asking too soon doesn't give away how he took it" {
   var slighted = ledge_with(:fern, :slight, false), pleased = ledge_with(:fern, :kindness, false)
-  expect ask(edit slighted, wanting(:polite, :fern), :fern, can_flood: true)
-    == ask(edit pleased, wanting(:familiar, :fern), :fern, can_flood: true)
+  expect ask_about(edit slighted, wanting(:polite, :fern), :fern, can_flood: true)
+    == ask_about(edit pleased, wanting(:familiar, :fern), :fern, can_flood: true)
 }
 
 // The rest play an evening of the game.
