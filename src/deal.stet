@@ -99,8 +99,8 @@ pub fn Deal.feeling_about(self, thing: Thing, manner: Manner) -> Feeling {
     }
   }
 
-  is_late = @days.find_where(day => day.thing == thing) is some(at) and is_after_news(at)
-  if manner == @wanted(thing.subject, is_late) { :kindness } else { :slight }
+  its_day = @days.find_where(day => day.thing == thing) else panic("the thing is in the month")
+  if manner == @wanted(thing.subject, is_after_news(its_day)) { :kindness } else { :slight }
 }
 
 // Returns what the player must have chosen, for Martin to feel that way.

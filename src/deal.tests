@@ -1,3 +1,10 @@
+// A whole month that starts with those things, so they come before the news.
+pub fn month_with(first: [Thing], familiar_subjects: [Subject], news: Subject) -> Deal {
+  order = first + Thing.all.filter(thing => not first.has(thing))
+  days = order[..28].map(thing => Day { thing, menu: [:familiar, :polite] })
+  Deal { days, familiar_subjects, news }
+}
+
 test "a seed always deals the same 28 different things" (seed: Int) {
   deal = Deal.new(seed)
   expect deal == Deal.new(seed)

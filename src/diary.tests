@@ -1,3 +1,4 @@
+import ./deal { month_with }
 import ./game {
   Game, diary_of, enter, evening_of, free_answer, morning_of, mostly_slights, possible_news,
   prompt_of, todays_thing, with_news,
@@ -112,7 +113,7 @@ test "any row of a subject's list fits a terminal" {
       var ledge = Ledge.new()
       _ = ledge.add(thing, :slight)
       ledge.apologize([thing])
-      deal = Deal { days: [], familiar_subjects, news: thing.subject }
+      deal = month_with([thing], familiar_subjects, news: thing.subject)
       lines = page.lines(about(thing.subject, ledge, deal, true))
       expect lines[2].ends_with("(caught in time)") and lines[2].size < 80
     }

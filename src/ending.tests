@@ -1,3 +1,4 @@
+import ./deal { month_with }
 import ./game {
   Game, after_guessing, cause, deal_of, enter, evening_of, finish, ledge_of, mostly_slights,
   tells_news, text_of, todays_thing,
@@ -23,7 +24,7 @@ test "the ending lists what he wanted on each subject, and before and after on o
     )
   }
 
-  deal = Deal { days: [], familiar_subjects, news: turned }
+  deal = month_with([], familiar_subjects, news: turned)
   said = narrate(Ledge.new(), deal, Guesses.new())
   expect said.has(:rows(wishes)) and said.has(news.told(deal))
   expect said.has(:prose("The phone call was about {turned.name}. As Martin tells it:"))

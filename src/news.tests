@@ -1,3 +1,4 @@
+import ./deal { month_with }
 import ./game {
   DaysAgo, Game, after_guessing, cause, deal_of, diary_of, ends_warmer_by, enter, evening_of,
   possible_news, resolved, skip_to, text_of, trifles_of, with_news,
@@ -18,7 +19,7 @@ test "each subject has its own news for each way that the wish can turn" {
     (Subject.chores, false, "please just do it."),
     (Subject.chores, true, "Leave my jobs to me"),
   )
-  deal = Deal { days: [], familiar_subjects: if was_familiar { [news] } else { [] }, news }
+  deal = month_with([], if was_familiar { [news] } else { [] }, news)
   expect told(deal) is :prose(text) and text.replace("\n", " ").contains(reason)
 }
 

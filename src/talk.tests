@@ -1,3 +1,4 @@
+import ./deal { month_with }
 import ./game {
   Game, enter, evening_of, free_answer, ledge_of, mostly_slights, only_kindnesses, prompt_of,
   refuses, status_of, text_of,
@@ -5,11 +6,12 @@ import ./game {
 import ./scenes/scene { Manner }
 import ./things { Subject }
 
-// Martin wants this manner on the thing's subject, and the opposite on the rest.
-fn wanting(manner: Manner, thing: Thing) -> Deal {
+// Martin wants this manner on the thing's subject, and the opposite on the rest. The thing and the
+// others all come before the news.
+fn wanting(manner: Manner, thing: Thing, others: [Thing] = []) -> Deal {
   familiar_subjects =
     Subject.all.filter(subject => (subject == thing.subject) == (manner == :familiar))
-  Deal { days: [], familiar_subjects, news: thing.subject }
+  month_with([thing] + others, familiar_subjects, news: thing.subject)
 }
 
 // Four more slights on its subject push the thing off.
@@ -78,9 +80,10 @@ test "a kindness gets his glad line for what you did" {
 
 test "each kindness in a flood gets its own glad line" {
   var ledge = ledge_with(:spoon, :kindness, true)
-  for thing in [Thing.taxi, :fern, :oboe] { _ = ledge.add(thing, :kindness) }
+  others = [Thing.taxi, :fern, :oboe]
+  for thing in others { _ = ledge.add(thing, :kindness) }
 
-  flood = ask_about(edit ledge, wanting(:familiar, :spoon), :spoon, can_flood: true)
+  flood = ask_about(edit ledge, wanting(:familiar, :spoon, others), :spoon, can_flood: true)
   expect Thing.all.flat_map(thing => flood.admissions(thing))
     == [scene_of(:spoon).familiar.glad, scene_of(:taxi).polite.glad, scene_of(:fern).polite.glad]
 }
