@@ -10,6 +10,7 @@ pub fn Guesses.new() -> Guesses { Guesses {} }
 
 pub fn Guesses.has_one_left(self) -> Bool { not @is_right and @denied.size < allowed }
 
+// allow(slow-guard): the require looks at one denied guess at most.
 pub fn Guesses.make(edit self, subject: Subject, news: Subject) {
   require @has_one_left() and not @denied.has(subject)
   claim @is_right == (subject == news)

@@ -135,6 +135,7 @@ pub spec fn were_pushed(before: [Incident], after: [Incident], trifle: Thing) ->
 }
 
 // Adds an incident at the back, and returns those that it pushed off, as they were before.
+// allow(slow-guard): the require looks at 28 incidents at most, which the body does anyway.
 pub fn Ledge.add(edit self, trifle: Thing, feeling: Feeling) -> List<Incident> {
   require not @remembers(trifle)
   claim @incidents.size == (old @incidents).size + 1
@@ -196,6 +197,7 @@ pub spec fn were_asked_about(
 }
 
 // He only opens up about what has fallen.
+// allow(slow-guard): the require looks at 28 incidents at most, which the body does anyway.
 pub fn Ledge.ask(edit self, thing: Thing, can_flood: Bool) -> Answer {
   require @remembers(thing)
   claim were_asked_about(old @incidents, @incidents, thing, can_flood)
