@@ -22,58 +22,83 @@ pub fn named_by(line: [Word]) -> List<Thing> {
   Thing.all.filter(thing => named.has(thing))
 }
 
+// The names of one sentence. They're unsure until their list is finished, since they may turn out
+// to start a remark, as in "sorry about the taxi, the lasagna and the rug were great".
+type NameList { is_open: Bool = false, sure: List<Thing> = [], unsure: Unsure = Unsure {} }
+type Unsure { names: List<Thing> = [], may_be_praise: Bool = false }
+
+// One that's already open carries on, as in "sorry taxi, fern, sorry rug".
+fn NameList.open(edit self) { @is_open = true }
+
+fn NameList.grow(edit self, item: [Word]) {
+  @unsure.names += names_in(item)
+  if could_praise(item) { @unsure.may_be_praise = true }
+}
+
+// It stays open, since more items may follow.
+fn NameList.finish(edit self) { @sure += replace(edit @unsure, Unsure {}).names }
+
+fn NameList.drop(edit self) {
+  @is_open = false
+  @unsure = Unsure {}
+}
+
 fn named_by_sentence(sentence: [Word]) -> List<Thing> {
   claim every thing in result { apologizes_for(sentence, thing) }
 
   if sentence.has(:question_mark) and not ends_by_asking_to_talk(sentence) { return [] }
 
   meant = before_exception(sentence)
-
-  // Names are unsure until their list is finished, since they may turn out to start a remark, as in
-  // "sorry about the taxi, the lasagna and the rug were great".
-  var named = List<Thing>(), unsure = List<Thing>()
-  var is_listing = false, may_be_praise = false, start = 0
+  var list = NameList {}, start = 0
   while start < meant.size {
-    invariant if is_listing {
+    invariant if list.is_open {
       any at, word in meant { at < start and word == :apology }
     }
 
-    invariant every thing in named { apologizes_for(sentence, thing) }
-    invariant every thing in unsure { apologizes_for(sentence, thing) }
+    invariant every thing in list.sure { apologizes_for(sentence, thing) }
+    invariant every thing in list.unsure.names { apologizes_for(sentence, thing) }
 
     phrase = first_phrase(meant[start..])
     end = start + phrase.size
     first_name = phrase.find_where(is_name) else phrase.size
     if opens_apology(phrase[..first_name], starts_sentence: start == 0) {
-      rest = phrase[first_name..]
-      is_listing = is_list_item(rest) or rest is [_, :other]  // as in "the taxi fare"
-      named += names_in(rest.first_items(1))
-      if rest.count(is_name) > 1 {
-        unsure += names_in(rest)
-        may_be_praise = may_be_praise or could_praise(rest)
-      }
+      list.hear_apology(phrase[first_name..])
+    } else if list.is_open and is_list_item(phrase) {
+      list.hear_item(phrase, before: meant[..start], after: meant[end..])
     } else {
-      is_listing = is_listing and is_list_item(phrase)
-      if is_listing and phrase.any(is_name) {
-        // The first name needn't be in the apology's phrase, as in "sorry, Martin, about the taxi".
-        is_first = named.is_empty() and unsure.is_empty() and has_own_preposition(phrase)
-        is_last = finishes_list(meant[..start], meant[end..], has_commas: not unsure.is_empty())
-        unsure += names_in(phrase)
-        may_be_praise = may_be_praise or could_praise(phrase)
-        if is_first or is_last { named += replace(edit unsure, []) }
-      }
+      list.drop()
     }
 
-    if not is_listing { unsure.clear() }
-    if unsure.is_empty() { may_be_praise = false }
-
     // A negation may reach past its phrase, as in "I am not, in fact, sorry".
-    if not is_listing and phrase.has(:negation) { break }
+    if not list.is_open and phrase.has(:negation) { break }
     start = end + 1
   }
 
   // The end of the sentence finishes a list too.
-  if meant.size == sentence.size and not may_be_praise { named + unsure } else { named }
+  if meant.size == sentence.size and not list.unsure.may_be_praise { list.finish() }
+  list.sure
+}
+
+// The object is the apology's phrase from its first name on. That name counts whatever follows it.
+fn NameList.hear_apology(edit self, object: [Word]) {
+  @sure += names_in(object.first_items(1))
+  can_lead_list = is_list_item(object) or object is [_, :other]  // as in "the taxi fare"
+  if can_lead_list {
+    @open()
+    if object.count(is_name) > 1 { @grow(object) }
+  } else {
+    @drop()
+  }
+}
+
+fn NameList.hear_item(edit self, item: [Word], before: [Word], after: [Word]) {
+  if not item.any(is_name) { return }
+
+  // The first name needn't be in the apology's phrase, as in "sorry, Martin, about the taxi".
+  is_first = @sure.is_empty() and @unsure.names.is_empty() and has_own_preposition(item)
+  is_last = finishes_list(before, after, has_commas: not @unsure.names.is_empty())
+  @grow(item)
+  if is_first or is_last { @finish() }
 }
 
 fn first_phrase(rest: [Word]) -> [Word] { rest[..rest.find_where(ends_phrase) else rest.size] }

@@ -43,6 +43,25 @@ test "an apology can be put in many ways" {
   expect heard(line) == :sorry([:taxi, :fern])
 }
 
+test "a list opens with an apology, and its later names count once it's finished" {
+  (line, named): (Str, List<Thing>) = each(
+    // It opens, or it doesn't.
+    ("sorry for the taxi fare, the rug", [:taxi, :rug]),
+    ("sorry the taxi was late, the rug", [:taxi]),
+    // A second apology carries it on, unless that runs into a remark.
+    ("sorry taxi, rug, sorry fern", [:taxi, :rug, :fern]),
+    ("sorry taxi, rug, sorry the fern was dry", [:taxi, :fern]),
+    // What's finished stays, and what's added after that can still be dropped.
+    ("sorry taxi and rug, fern", [:taxi, :rug, :fern]),
+    ("sorry taxi and rug, fern, I was wrong", [:taxi, :rug]),
+    // Praise only holds back the unfinished list that it's in.
+    ("sorry taxi, a great rug, fern", [:taxi]),
+    ("sorry taxi and a great rug, fern", [:taxi, :rug, :fern]),
+    ("sorry taxi, a great rug, anyway, sorry vase, fern", [:taxi, :vase, :fern]),
+  )
+  expect_named(line, named)
+}
+
 const joints: List<Text> = [". ", "! ", "; ", ", ", " and ", ", and ", " - ", "—", " (", " "]
 
 const mentions: List<Text> = [
