@@ -1,6 +1,13 @@
 import ./command { Command, heard, parse }
 import ./game { checking, enter, evening_of, refuses, resolved }
 
+test "a rewording counts at the end of the line, and inside any word but a name" {
+  expect heard("sorry taxi, rug as for") == :sorry([:taxi])
+  expect read("rug as well as the") == [:name(:rug), :conjunction, :article]
+  expect read("reapologize") == [:other, :apology]
+  expect read("rugn't") == [:other, :negation]
+}
+
 test "a name is read as any unknown word would be, beside any piece of a rewording" {
   (wording, _) = each(rewordings)
   for at in 0..=wording.size {
