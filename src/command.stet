@@ -1,6 +1,7 @@
 // Works out what a typed line means.
 import ./apology
 import ./plain
+import ./splitting { Line, command_words, runs }
 import ./things { Subject, Thing }
 import ./words { Word, ends_phrase, is_name }
 
@@ -22,51 +23,50 @@ pub type Command =
   | quit
   | unknown
 
-const between_words = ascii_set_where(c => not c.is_letter())
-
-pub fn parse(line: Str) -> Command {
+pub fn parse(typed: Str) -> Command {
   claim if result is :plain(:sorry(named)) | :loose(:sorry(named)) {
-    every thing in named { apology.has_apology_for(words.read(line), thing) }
+    every thing in named { apology.has_apology_for(words.read(Line(typed)), thing) }
   }
 
-  if line.is_blank() { return :blank }
-  if line.trim().to_int() is some(number) { return :choose(number) }
+  if typed.is_blank() { return :blank }
+  if typed.trim().to_int() is some(number) { return :choose(number) }
 
-  // Sleeping and leaving can't be undone, so wondering about them doesn't count.
-  is_wondering = line.has('?')
-  lowered = line.lower_ascii()
-  match lowered.split_in(between_words).filter(word => not word.is_empty()) {
+  // Sleeping and leaving can't be undone, so wondering about them doesn't count. It's
+  // `command_words` that keeps out other question marks, such as "？".
+  is_wondering = typed.has('?')
+  line = Line(typed)
+  match command_words(line.text) {
     ["sleep" | "bed" | "next" | "goodnight"] | ["go", "to", "sleep" | "bed"] if not is_wondering =>
       :sleep
-    _ if plain.without_closing_mark(lowered) is "yes" | "y" => :yes
-    _ if plain.without_closing_mark(lowered) is "no" | "n" => :no
-    ["diary", ..] => :diary(things_in(words.read(line)), subjects_in(lowered))
+    _ if plain.without_closing_mark(line.text) is "yes" | "y" => :yes
+    _ if plain.without_closing_mark(line.text) is "no" | "n" => :no
+    ["diary", ..] => :diary(things_in(words.read(line)), subjects_in(line))
     ["think"] => :think
     ["wishes"] => :wishes
     ["help"] => :help
     ["quit" | "exit"] if not is_wondering => :quit
     else => {
-      intent =
-        parse_speech(lowered, words.read(line)) else parse_guess(lowered) else return :unknown
+      intent = parse_speech(line) else parse_guess(line) else return :unknown
       if plain.is_plain(line) { :plain(intent) } else { :loose(intent) }
     }
   }
 }
 
 // The first verb decides what the line is, unless it only leads up to an apology.
-fn parse_speech(lowered: Str, line: [Word]) -> Intent? {
-  verb = try line.find_where(word => word is :question | :apology)
-  if line[verb] == :apology or turns_to_apology(line[verb..]) {
-    return :sorry(apology.named_by(line))
+fn parse_speech(line: Line) -> Intent? {
+  said = words.read(line)
+  verb = try said.find_where(word => word is :question | :apology)
+  if said[verb] == :apology or turns_to_apology(said[verb..]) {
+    return :sorry(apology.named_by(said))
   }
 
-  if declines(line[..verb], line[verb..]) { return :ask([], []) }
-  :ask(things_in(line), subjects_in(lowered))
+  if declines(said[..verb], said[verb..]) { return :ask([], []) }
+  :ask(things_in(said), subjects_in(line))
 }
 
 // Only a line that's nothing else is a guess, so "I guess I'm sorry" is still an apology.
-fn parse_guess(lowered: Str) -> Intent? {
-  if has_word(lowered, "guess") { :guess(subjects_in(lowered)) } else { none }
+fn parse_guess(line: Line) -> Intent? {
+  if has_word(line, "guess") { :guess(subjects_in(line)) } else { none }
 }
 
 // "Talk? I'm sorry about the lamp" does, but "ask if he's sorry about the lamp" doesn't.
@@ -81,13 +81,13 @@ fn declines(lead: [Word], question: [Word]) -> Bool {
     and question.first_where(word => word is :question_mark | :stop) != :question_mark
 }
 
-fn things_in(line: [Word]) -> List<Thing> { Thing.all.filter(thing => line.has(:name(thing))) }
+fn things_in(said: [Word]) -> List<Thing> { Thing.all.filter(thing => said.has(:name(thing))) }
 
-fn subjects_in(lowered: Str) -> List<Subject> {
-  Subject.all.filter(subject => has_word(lowered, subject.name))
+fn subjects_in(line: Line) -> List<Subject> {
+  Subject.all.filter(subject => has_word(line, subject.name))
 }
 
-// This splits bytes and not text, so that a dash or a curly quote ends a word too.
-fn has_word(lowered: Str, word: Str) -> Bool {
-  lowered.contains(word) and lowered.bytes.split_where(c => not c.is_letter()).has(word.bytes)
+// The first test only saves splitting the line.
+fn has_word(line: Line, word: Str) -> Bool {
+  line.text.contains(word) and runs(line.text).has(word)
 }

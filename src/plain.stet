@@ -1,28 +1,24 @@
 // The few forms of a question, an apology or a guess that can't be misheard. Any other is loose.
+import ./splitting { Line, plain_words }
 import ./things { Subject, Thing }
 
 const apology_openings: List<Text> = [
   "sorry ", "i'm sorry ", "i’m sorry ", "i am sorry ", "apologize ", "i apologize ",
 ]
 
-pub fn is_plain(line: Str) -> Bool {
-  if line.trim().strip_suffix("?") is some(unmarked) {
-    question = tidy(unmarked)
+pub fn is_plain(line: Line) -> Bool {
+  if line.text.trim().strip_suffix("?") is some(unmarked) {
+    question = plain_words(unmarked)
     return is_question(question) or is_guess(question)
   }
 
-  text = tidy(without_closing_mark(line))
+  text = plain_words(without_closing_mark(line.text))
   is_question(text) or is_guess(text) or is_apology(text)
 }
 
 pub fn without_closing_mark(line: Str) -> Str {
   trimmed = line.trim()
   (trimmed.strip_suffix(".") else trimmed.trim_suffix("!")).trim()
-}
-
-// Returns the words and commas in lower case, with one space between each.
-fn tidy(line: Str) -> Text {
-  line.lower_ascii().replace(",", " , ").words().list().join(" ")
 }
 
 fn is_question(text: Str) -> Bool {

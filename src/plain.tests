@@ -8,32 +8,34 @@ test "case, extra spaces and one closing mark don't matter" {
       form.replace(" , ", ","),
       form.replace("'", "’"),
     ] {
-      for mark in ["", " ", ".", "!", " . "] { expect is_plain(line + mark) }
-      for mark in ["?", " ? "] { expect is_plain(line + mark) == form.starts_with("ask") }
+      for mark in ["", " ", ".", "!", " . "] { expect is_plain(Line(line + mark)) }
+      for mark in ["?", " ? "] {
+        expect is_plain(Line(line + mark)) == form.starts_with("ask")
+      }
+
       for mark in ["..", "!!", ".!", "!.", "??", "?!", "?.", "!?", ". .", ";", "…"] {
-        expect not is_plain(line + mark)
+        expect not is_plain(Line(line + mark))
       }
     }
   }
 }
 
 test "wording that's only close isn't plain" {
-  expect not is_plain(
-    each(
-      "",
-      "?",
-      "im sorry taxi",
-      "apologise for the taxi",
-      "sorry taxi & fern",
-      "sorry taxi and, fern",
-      "sorry taxis",
-      "sorrytaxi",
-      "sorry \"taxi\"",
-      "sorry taxi 2",
-      "talk about the taxi",
-      "ask about Martin the taxi",
-    )
+  line = each(
+    "",
+    "?",
+    "im sorry taxi",
+    "apologise for the taxi",
+    "sorry taxi & fern",
+    "sorry taxi and, fern",
+    "sorry taxis",
+    "sorrytaxi",
+    "sorry \"taxi\"",
+    "sorry taxi 2",
+    "talk about the taxi",
+    "ask about Martin the taxi",
   )
+  expect not is_plain(Line(line))
 }
 
 const vocabulary = "ask martin sorry apologize i i'm am for about the your taxi , and not so . ?"
@@ -63,6 +65,8 @@ test "a line that's one word from a plain form is plain only if it's another of 
   }
 
   for form in lines {
-    for line in near_misses(form) { expect (line, is_plain(line)) == (line, known.has(line)) }
+    for line in near_misses(form) {
+      expect (line, is_plain(Line(line))) == (line, known.has(line))
+    }
   }
 }

@@ -1,4 +1,5 @@
 // Sorts the words and marks of a typed line by the part that they can play in an apology.
+import ./splitting { Line, runs }
 import ./things { Thing }
 
 pub type Word =
@@ -68,67 +69,79 @@ const rewordings: List<(Text, Text)> = [
   (" as for ", " but "),
 ]
 
-pub fn read(line: Str) -> List<Word> {
-  // A name is heard just if it's a whole word of the line, whatever stands beside it.
-  spec typed = line.lower_ascii().bytes.chunks_by(c => c.is_letter())
-  claim every thing: Thing { result.has(:name(thing)) == typed.has(thing.name.bytes) }
-
-  // The names are picked out first, since a rewording could cut into one, as in "skillet mess".
-  var words = List<Word>(), between = List<u8>()
-  lowered = line.lower_ascii()
-  for at, run in lowered.bytes.chunks_by(c => c.is_letter()) {
-    invariant every thing: Thing { words.has(:name(thing)) == typed[..at].has(thing.name.bytes) }
-
-    if run.utf8() is some(spelling) and Thing.from_name(spelling) is some(thing) {
-      words += read_between_names(between.utf8_lossy())
-      words.push(:name(thing))
-      between.clear()
-    } else {
-      between.extend(run)
-    }
+// A wording that ends with a space, such as " as for ", also counts at the end of the line.
+fn reword(text: Str) -> Text {
+  var reworded = "{text} "
+  for (wording, plain) in rewordings {
+    if reworded.contains(wording) { reworded = reworded.replace(wording, plain) }
   }
 
-  between.push(' ')  // This ends the last word.
-  words + read_between_names(between.utf8_lossy())
+  reworded
 }
 
-// The text has to be in lower case, and can't end with a letter.
-fn read_between_names(take text: Text) -> List<Word> {
-  claim not result.any(is_name)
+pub fn read(line: Line) -> List<Word> {
+  // A name is heard just if it's a whole word of the line, whatever stands beside it.
+  spec typed = line.text.bytes.chunks_by(c => c.is_letter())
+  claim every thing: Thing { result.has(:name(thing)) == typed.has(thing.name.bytes) }
 
-  for (wording, plain) in rewordings {
-    if text.contains(wording) { text = text.replace(wording, plain) }
-  }
-
-  var words = List<Word>(), spelling = ""
-  for c in text.chars {
-    if c is 'a'..='z' {
-      spelling.push_char(c)
-      continue
+  // Only what lies between the names is reworded, since a rewording could cut into a name, as
+  // "let me" would in "skillet mess", or make one up.
+  var words = List<Word>(), start = 0, end = 0
+  for run in runs(line.text) {
+    invariant every thing: Thing {
+      (words.has(:name(thing)) or _rest.remaining().has(thing.name.bytes))
+        == typed.has(thing.name.bytes)
     }
 
-    if not spelling.is_empty() { words.push(classify(spelling)) }
-    spelling.clear()
-    match c {
-      ' ' | '\t' | '\'' | '"' | '0'..='9' => {}
-      '.' | '!' | ';' | '…' => words.push(:stop)
-      '?' => {
-        // In "taxi!?" and "taxi...?", the sentence runs on to the question mark.
-        while words.last() == :stop { _ = words.pop() }
-        words.extend([:question_mark, :stop])
-      }
-      '&' => words.push(:conjunction)
-      else => words.push(:pause)
+    invariant 0 <= start <= end <= line.text.size and _rest.rest.bytes == line.text.bytes[end..]
+    invariant line.text.is_boundary(start) and line.text.is_boundary(end)
+
+    if Thing.from_name(run) is some(thing) {
+      words += read_between_names(line.text[start..end])
+      words.push(:name(thing))
+      start = end + run.size
+    }
+
+    end += run.size
+  }
+
+  words + read_between_names(line.text[start..])
+}
+
+fn read_between_names(text: Str) -> List<Word> {
+  claim not result.any(is_name)
+
+  var words = List<Word>()
+  reworded = reword(text)
+  for run in runs(reworded) {
+    if run[0].is_letter() {
+      words.push(classify(run))
+    } else {
+      for mark in run.chars { add_mark(edit words, mark) }
     }
   }
 
   words
 }
 
-expect read("Sorry, TAXI? Taxis!")
+fn add_mark(edit words: List<Word>, mark: Char) {
+  match mark {
+    ' ' | '\t' | '\'' | '"' | '0'..='9' => {}
+    '.' | '!' | ';' | '…' => words.push(:stop)
+    '?' => {
+      // In "taxi!?" and "taxi...?", the sentence runs on to the question mark.
+      while words.last() == :stop { _ = words.pop() }
+      words.extend([:question_mark, :stop])
+    }
+    '&' => words.push(:conjunction)
+    else => words.push(:pause)
+  }
+}
+
+expect read(Line("Sorry, TAXI? Taxis!"))
   == [:apology, :pause, :name(:taxi), :question_mark, :stop, :other, :stop]
 
-expect read(each("I won't", "I won’t")) == [:speaker, :other, :negation]
+expect read(Line(each("I won't", "I won’t"))) == [:speaker, :other, :negation]
 
 // A scene called "well" would turn a courtesy into a name.
 expect Thing.all.all(thing => role(thing.name) is none)

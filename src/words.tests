@@ -3,9 +3,9 @@ import ./game { checking, enter, evening_of, refuses, resolved }
 
 test "a rewording counts at the end of the line, and inside any word but a name" {
   expect heard("sorry taxi, rug as for") == :sorry([:taxi])
-  expect read("rug as well as the") == [:name(:rug), :conjunction, :article]
-  expect read("reapologize") == [:other, :apology]
-  expect read("rugn't") == [:other, :negation]
+  expect read(Line("rug as well as the")) == [:name(:rug), :conjunction, :article]
+  expect read(Line("reapologize")) == [:other, :apology]
+  expect read(Line("rugn't")) == [:other, :negation]
 }
 
 test "a name is read as any unknown word would be, beside any piece of a rewording" {
@@ -17,12 +17,12 @@ test "a name is read as any unknown word would be, beside any piece of a rewordi
     // A letter right beside the name would make it another word.
     before = if start.bytes.last() is some('a'..='z') { "{start} " } else { "{start}" }
     after = if end.get(0) is some('a'..='z') { " {end}" } else { "{end}" }
-    place = read(before).size
+    place = read(Line(before)).size
     for thing in Thing.all {
-      var expected = read("{before}zzz{after}")
+      var expected = read(Line("{before}zzz{after}"))
       expected[place] = :name(thing)
       line = "{before}{thing.name}{after}"
-      expect (line, read(line)) == (line, expected)
+      expect (line, read(Line(line))) == (line, expected)
     }
   }
 }
