@@ -17,6 +17,8 @@ import ./talk
 import ./things { Subject, Thing }
 import ./wishes
 
+part rules
+
 pub type Game {
   deal: Deal,
   ledge: Ledge,
@@ -64,123 +66,39 @@ pub fn Game.respond_to_line(edit self, line: Str) -> List<Paragraph> {
   @respond(command.parse(line))
 }
 
-// He talks in the evening, about anything but the trifle of that evening's outburst.
-spec fn Game.will_discuss(self, thing: Thing) -> Bool {
-  @phase == :evening and not (@outburst_trifles.has(thing) and @deal.days.get(@day)?.thing == thing)
-}
-
-// He hears two guesses at most, on the evenings from day 15, each of one subject that's still open.
-spec fn Game.will_hear_guess(self, named: [Subject]) -> Bool {
-  @day >= 14
-    and @phase == :evening
-    and not @guesses.is_right
-    and @guesses.denied.size < 2
-    and named is [subject]
-    and not @guesses.denied.has(subject)
-}
-
-// He goes to bed if you ask about something that hasn't fallen, take back a kindness or guess
-// wrong.
-spec fn Game.is_misstep(self, intent: Intent) -> Bool {
-  if intent is :guess(guessed) {
-    return @will_hear_guess(guessed) and not guessed.has(@deal.news)
-  }
-
-  any past in @ledge.incidents {
-    @will_discuss(past.thing) and match intent {
-      :ask(named, _) => @ledge.remembered(named) == [past.thing] and past.status is :waiting(_)
-      :sorry(named) =>
-        named.has(past.thing) and past.feeling == :kindness and past.status is not :resolved(_)
-      :guess(_) => false
-    }
-  }
-}
-
-// The line reaches something that's unresolved, or is a guess that would count. His feelings, what
-// fell and the news don't come into it.
-spec fn Game.is_worth_checking(self, heard: Intent) -> Bool {
-  if heard is :guess(guessed) { return @will_hear_guess(guessed) }
-  any past in @ledge.incidents {
-    @will_discuss(past.thing) and past.status is not :resolved(_) and match heard {
-      :ask(named, _) => @ledge.remembered(named) == [past.thing]
-      :sorry(named) => named.has(past.thing)
-      :guess(_) => false
-    }
-  }
-}
-
-// It's the same kind of line, with the names that have happened, in the diary's order.
-spec fn Game.repeats(self, said: Intent, heard: Intent) -> Bool {
-  match (said, heard) {
-    (:ask(listed, _), :ask(named, _)) | (:sorry(listed), :sorry(named)) =>
-      listed == @ledge.incidents.filter(past => named.has(past.thing)).map(past => past.thing)
-    (:guess(listed), :guess(named)) => listed == named
-    else => false
-  }
-}
-
-// He only acts on a plain line, or on a "yes" to what he has just said back.
-spec fn Game.acts_on(self, command: Command) -> Intent? {
-  match command {
-    :plain(intent) => intent
-    :yes => @said_back
-    else => none
-  }
-}
-
 pub fn Game.respond(edit self, command: Command) -> List<Paragraph> {
   spec meant = (old self).acts_on(command)
+  spec before = old @ledge.incidents
 
-  // Whatever you typed, the reply has a hint of every incident that fell.
-  claim every i, was in old @ledge.incidents {
+  // The ledge changes just as the rules say. That it never hurts to ask follows from them, and is
+  // claimed too, so that a change to those rules or to the scoring can't break it unnoticed.
+  claim (old self).leaves_ledge_as(@ledge.incidents, command)
+  claim if meant is some(:ask(_, _)) { @ledge.warmth() >= (old @ledge).warmth() }
+
+  // An outburst has a hint of every incident that fell, and nothing else puts a trifle off limits.
+  claim every i, was in before {
     if fell(was, @ledge.incidents[i]) { result.has(speech.hint(was, @today().thing)) }
   }
 
-  // Whatever he took a loose line to mean, it costs nothing by itself.
-  claim if command is :loose(_) { @ledge == old @ledge and @phase == old @phase }
+  claim if (any i, was in before { fell(was, @ledge.incidents[i]) }) {
+    @outburst_trifles == old @outburst_trifles + [@today().thing]
+  } else {
+    @outburst_trifles == old @outburst_trifles
+  }
 
-  // Whether he checks, and what he says back, depend only on your line and on what you can see.
+  // His check depends only on your line and on what you can see. It lasts for one line, and what
+  // awaits your "yes" is what he has just said back.
   claim if command is :loose(heard) {
     (@said_back is not none) == (old self).is_worth_checking(heard)
       and if @said_back is some(said) { @repeats(said, heard) }
   }
 
-  // A check lasts for one line, and what awaits your "yes" is what he has just said back.
   claim if @said_back is some(intent) {
     command is :loose(_) and result == [talk.say_back(intent), yes_or_no]
   }
 
-  // An apology leaves alone all that it doesn't name.
-  claim if meant is some(:sorry(named)) {
-    every i, was in old @ledge.incidents { named.has(was.thing) or @ledge.incidents[i] == was }
-  }
-
-  // This is all that a command does to the ledge.
-  spec before = old @ledge.incidents
-  claim match meant {
-    none if command is :choose(number) and old @phase == :morning and number is 1..=2 => {
-      today = (old self).today()
-      feeling = @deal.feeling_about(today.thing, today.menu[number - 1])
-      were_pushed(before, @ledge.incidents, today.thing)
-        and @ledge.incidents.last() == Incident { thing: today.thing, feeling }
-    }
-    some(:ask(named, _))
-      if (old @ledge).remembered(named) is [thing] and (old self).will_discuss(thing) =>
-        were_asked_about(
-          before,
-          @ledge.incidents,
-          thing,
-          can_flood: old @day < 14 or old @guesses.is_right,
-        )
-    some(:sorry(named)) => @ledge.incidents.size == before.size and every i, was in before {
-      if named.has(was.thing) and (old self).will_discuss(was.thing) {
-        was_apologized_for(was, @ledge.incidents[i])
-      } else {
-        @ledge.incidents[i] == was
-      }
-    }
-    else => @ledge.incidents == before
-  }
+  // A loose line costs nothing by itself. The other claims only cover that if `acts_on` is right.
+  claim if command is :loose(_) { @ledge == old @ledge and @phase == old @phase }
 
   // A guess that he hears is right or denied, and nothing else uses one up.
   claim match meant {
@@ -189,44 +107,20 @@ pub fn Game.respond(edit self, command: Command) -> List<Paragraph> {
     } else {
       not @guesses.is_right and @guesses.denied == old @guesses.denied + named
     }
-    some(:guess(_)) => self == Game { ..old self, said_back: none }
     else => @guesses == old @guesses
   }
 
-  // No guess touches an incident.
-  claim if meant is some(:guess(_)) { @ledge == old @ledge }
-
-  // It never hurts to ask, and it costs nothing to look back or to turn down his check.
-  claim if meant is some(:ask(_, _)) { @ledge.warmth() >= (old @ledge).warmth() }
-  claim if command == :yes and meant is none { self == old self }
-  spec declines = command == :no or (command == :blank and old @said_back is not none)
-  claim if declines or command is :diary(_, _) | :think | :wishes | :help | :unknown {
-    self == Game { ..old self, said_back: none }
-  }
+  // A free line only drops his check. The other claims say so of each field that Game has today,
+  // but this one will also cover any that's added.
+  claim if (old self).is_free(command) { self == Game { ..old self, said_back: none } }
 
   // You can look up his wishes at any time of day.
   claim if command == :wishes {
     result == [wishes.listing(@ledge, @deal, @guesses), @prompt()]
   }
 
-  // A trifle is only off limits because it set off an outburst.
-  claim if (any i, was in before { fell(was, @ledge.incidents[i]) }) {
-    @outburst_trifles == old @outburst_trifles + [@today().thing]
-  } else {
-    @outburst_trifles == old @outburst_trifles
-  }
-
   // Only a misstep ends the evening early, and only sleep ends the day.
-  spec goes_to_sleep =
-    command is :blank | :sleep and not declines and old @phase is :evening | :night
-  claim @day == if goes_to_sleep and old @day < 27 { old @day + 1 } else { old @day }
-  claim @phase == match command {
-    :quit => Phase.over
-    :choose(1..=2) if old @phase == :morning => :evening
-    _ if goes_to_sleep => if old @day < 27 { :morning } else { :over }
-    _ if meant is some(intent) and (old self).is_misstep(intent) => :night
-    else => old @phase
-  }
+  claim @phase == (old self).phase_after(command) and @day == (old self).day_after(command)
 
   claim never panics
 

@@ -138,23 +138,13 @@ pub spec fn were_pushed(before: [Incident], after: [Incident], trifle: Thing) ->
 // allow(slow-guard): the require looks at 28 incidents at most, which the body does anyway.
 pub fn Ledge.add(edit self, trifle: Thing, feeling: Feeling) -> List<Incident> {
   require not @remembers(trifle)
-  claim @incidents.size == (old @incidents).size + 1
   claim @incidents.last() == Incident { thing: trifle, feeling, status: :waiting(0) }
   claim were_pushed(old @incidents, @incidents, trifle)
 
-  // The result is exactly what fell, and it takes several.
+  // The result is exactly what fell, once each, and it takes several.
   claim every i, was in old @incidents { fell(was, @incidents[i]) == result.has(was) }
   claim every incident in result { (old @incidents).has(incident) }
   claim result.is_empty() or result.size >= 3
-  claim every i, was in old @incidents {
-    if not was.thing.subject.is_related_to(trifle.subject) { @incidents[i] == was }
-  }
-
-  // A choice never resolves anything, or lists an incident twice.
-  claim every i, was in old @incidents {
-    if @incidents[i].status is :resolved(_) { @incidents[i] == was }
-  }
-
   claim every i in 0..result.size {
     every j in 0..i { result[i].thing != result[j].thing }
   }
@@ -201,28 +191,20 @@ pub spec fn were_asked_about(
 pub fn Ledge.ask(edit self, thing: Thing, can_flood: Bool) -> Answer {
   require @remembers(thing)
   claim were_asked_about(old @incidents, @incidents, thing, can_flood)
-  claim @incidents.size == (old @incidents).size
-  claim every i, was in old @incidents {
+
+  // The answer goes by how the incident stood.
+  claim every was in old @incidents {
     if was.thing == thing {
       match (was.status, was.feeling) {
-        (:waiting(_), _) => result == :fine and @incidents == old @incidents
-        (:resolved(_), _) => result == :settled and @incidents == old @incidents
-        (:spoken(_), :slight) =>
-          result == :confession and @incidents[i].status == :resolved(:cleared)
-        (:spoken(_), :kindness) =>
-          result is :gratitude(_) and @incidents[i].status == :resolved(:thanked)
+        (:waiting(_), _) => result == :fine
+        (:resolved(_), _) => result == :settled
+        (:spoken(_), :slight) => result == :confession
+        (:spoken(_), :kindness) => result is :gratitude(_)
       }
     }
   }
 
-  // Any other incident that changes is a kindness, and he thanks you for it.
-  claim every i, was in old @incidents {
-    if was.thing != thing and @incidents[i] != was {
-      was.feeling == :kindness and @incidents[i].status == :resolved(:thanked)
-    }
-  }
-
-  // The flood lists each of those once, and nothing else.
+  // The flood lists each other incident that changed once, and nothing else.
   claim if result is :gratitude(swept) {
     every i, was in old @incidents {
       swept.has(was.thing) == (was.thing != thing and @incidents[i] != was)
@@ -235,7 +217,7 @@ pub fn Ledge.ask(edit self, thing: Thing, can_flood: Bool) -> Answer {
     }
   }
 
-  // It never hurts to ask.
+  // It never hurts to ask. Unlike `were_asked_about`, this would catch a bad change of scoring.
   claim @warmth() >= (old self).warmth()
 
   at = @incidents.find_where(incident => incident.thing == thing) else panic("it's remembered")
@@ -289,15 +271,10 @@ pub spec fn was_apologized_for(before: Incident, after: Incident) -> Bool {
 }
 
 pub fn Ledge.apologize(edit self, named: [Thing]) {
-  claim @incidents.size == (old @incidents).size
-
   // An apology resolves all that it names, and touches nothing else.
+  claim @incidents.size == (old @incidents).size
   claim every i, was in old @incidents {
-    if named.has(was.thing) { @incidents[i].status is :resolved(_) } else { @incidents[i] == was }
-  }
-
-  claim every i, was in old @incidents {
-    if named.has(was.thing) { was_apologized_for(was, @incidents[i]) }
+    if named.has(was.thing) { was_apologized_for(was, @incidents[i]) } else { @incidents[i] == was }
   }
 
   // It never hurts to apologize for slights alone.
