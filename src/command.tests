@@ -54,7 +54,7 @@ test "a yes or a no has to be the whole line" {
 pub fn heard(line: Str) -> Intent {
   match parse(line) {
     :plain(intent) | :loose(intent) => intent
-    else => panic("it's neither a question nor an apology")
+    else => panic("it isn't a question, an apology or a guess")
   }
 }
 

@@ -89,6 +89,7 @@ pub fn Deal.wanted(self, subject: Subject, is_after_news: Bool) -> Manner {
 }
 
 // This goes by the thing's own day and never by today, so a deed keeps the meaning that it had.
+// The game only passes things in the month, as `never panics` on `Game.respond` proves.
 pub fn Deal.feeling_about(self, thing: Thing, manner: Manner) -> Feeling {
   spec suits_first_wish = (manner == :familiar) == @familiar_subjects.has(thing.subject)
   claim if @is_full_month() {

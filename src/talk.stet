@@ -11,7 +11,7 @@ import ./speech { in_turn }
 import ./things { Subject, Thing }
 import ./wishes
 
-// What his answers depend on, apart from the ledge and the deal.
+// What his answers need to know about this evening.
 pub data Evening {
   trifle: Thing?,   // what set off this evening's outburst, which he won't discuss
   can_flood: Bool,  // he isn't preoccupied with his news
