@@ -76,7 +76,7 @@ table worth(status: Status, feeling: Feeling) -> Int {
   :spoken(_)             | :slight   => -2
 }
 
-// The scoring as NOTES.md gives it. It's kept apart from `worth`, so one slip can't change both.
+// The scoring as README.md gives it. It's kept apart from `worth`, so one slip can't change both.
 spec fn points(incident: Incident) -> Int {
   match (incident.feeling, incident.status) {
     (:kindness, :resolved(:thanked)) => 2

@@ -96,3 +96,18 @@ test "an outburst and the apologies after it reach the screen" with scenarios {
       """)
   })
 }
+
+test "the question in README.md's example clears the lasagna" with scenarios {
+  with_game(() => {
+    typed = "1\n\n".repeat(4) + "1\nask about the lasagna\n"
+    expect run_command("--seed 6", input: typed).stdout.contains("""
+      Martin lets out a breath that he seems to have been holding for days. "I
+      thought about that corner all through a meeting. I shouldn't need a label
+      for mine to mean mine."
+
+      His shoulders come down an inch. That's the lasagna cleared away.
+
+      [ask NAME, sorry NAME, or Enter to sleep]
+      """)
+  })
+}
